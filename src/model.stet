@@ -1,0 +1,75 @@
+// A model, as the parser leaves it. Every name has been replaced by a position in one of its lists.
+import ./times { Ticks }
+
+pub data Model {
+  clocks: List<Text> = [],  // Each is named in full, as in Vacuum.t.
+  signals: List<Text> = [],
+  machines: List<Machine> = [],
+  limits: List<Limit> = [],
+}
+
+// A machine starts in its first state.
+pub data Machine { name: Text, states: List<State> = [], edges: List<Edge> = [] }
+
+// The machine has to leave before any of `stay` turns false. Those only use < and <=.
+pub data State { name: Text, stay: List<ClockTest> = [] }
+
+pub data Edge {
+  line: Int,
+  from: Size,
+  to: Size,
+  receives: Size? = none,
+  sends: Size? = none,
+  guard: Condition = :all([]),
+  resets: List<Size> = [],
+}
+
+pub type Condition =
+  | in_state(machine: Size, state: Size)
+  | clock(ClockTest)
+  | negation(Condition)
+  | all(List<Condition>)
+  | any(List<Condition>)
+
+pub data ClockTest { clock: Size, relation: Relation, time: Ticks }
+
+pub table Relation | symbol: Str {
+  less             | "<"
+  at_most          | "<="
+  equal            | "=="
+  unequal          | "!="
+  at_least         | ">="
+  more             | ">"
+}
+
+pub data Limit { name: Text, rule: Rule }
+
+pub type Rule = forbid(Condition)
+
+// One machine's part in a step. A step is an edge that receives nothing, followed by the edges
+// that receive its signal, in the order of their machines.
+pub data Action { machine: Size, edge: Size }
+
+pub fn Model.edge(self, action: Action) -> read Edge {
+  @machines[action.machine].edges[action.edge]
+}
+
+pub fn Relation.holds(self, left: i128, right: i128) -> Bool {
+  match self {
+    :less => left < right
+    :at_most => left <= right
+    :equal => left == right
+    :unequal => left != right
+    :at_least => left >= right
+    :more => left > right
+  }
+}
+
+pub fn Condition.clock_tests(self) -> List<ClockTest> {
+  match self {
+    :in_state(_, _) => []
+    :clock(test) => [test]
+    :negation(inner) => inner.clock_tests()
+    :all(parts) | :any(parts) => parts.flat_map(part => part.clock_tests())
+  }
+}

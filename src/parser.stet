@@ -1,0 +1,217 @@
+// Reads a model in two passes, so that a name can be used above the line that declares it.
+import ./model { ClockTest, Condition, Edge, Limit, Machine, Model, Relation, Rule, State }
+import ./times { Ticks }
+import ./tokens { Statement, Token }
+
+part parser_conditions
+
+// What a name stands for. States aren't here, since they're only looked for in their own machine.
+type Meaning = signal(Size) | time(Ticks) | machine(Size) | clock(Size)
+
+type Parser {
+  model: Model = Model {},
+  names: Map<Text, Meaning> = Map(),  // A clock is kept under its full name.
+  machine: Size? = none,              // The machine whose braces are open.
+}
+
+// The rest of a statement, which is read once every name is known.
+type Postponed { input: Statement, subject: Subject }
+type Subject = stay(machine: Size, state: Size) | edge(machine: Size) | limit
+
+pub fn parse(text: Str) -> Model {
+  var parser = Parser {}, postponed = List<Postponed>()
+  for statement in tokens.split_statements(text) {
+    var input = copy statement
+    if parser.declare(edit input) is some(subject) {
+      postponed.push(Postponed { input, subject })
+    } else {
+      input.finish()
+    }
+  }
+
+  end = Token { text: "", offset: text.trim_end().size, line: 0 }
+  if parser.machine is not none { fail end.mistake("expected '}' at the end of the machine") }
+  if parser.model.machines.is_empty() { fail end.mistake("a model needs a machine") }
+  for edit rest in postponed {
+    parser.define(edit rest.input, rest.subject)
+    rest.input.finish()
+  }
+
+  parser.model
+}
+
+// The first pass. Returns what the rest of the statement is about, if that has to wait.
+fn Parser.declare(edit self, edit input: Statement) -> Subject? {
+  if @machine is some(machine) { return @declare_in_machine(edit input, machine) }
+  if input.eat("limit") { return :limit }
+
+  if input.eat("signal") {
+    for name in comma_names(edit input) {
+      @add_name(name, name.text, :signal(@model.signals.size))
+      @model.signals.push(name.text)
+    }
+  } else if input.eat("const") {
+    name = input.name()
+    input.skip("=")
+    time = @time(edit input)
+    @add_name(name, name.text, :time(time))
+  } else if input.eat("machine") {
+    name = input.name()
+    input.skip("\{")
+    @add_name(name, name.text, :machine(@model.machines.size))
+    @machine = @model.machines.size
+    @model.machines.push(Machine { name: name.text })
+  } else {
+    fail input.expected("signal, const, machine or limit")
+  }
+
+  none
+}
+
+fn Parser.declare_in_machine(edit self, edit input: Statement, machine: Size) -> Subject? {
+  if input.is_edge() { return :edge(machine) }
+  if input.eat("state") {
+    name = input.name()
+    edit states = @model.machines[machine].states
+    if states.any(state => state.name == name.text) { fail declared_twice(name) }
+    states.push(State { name: name.text })
+    return :stay(machine, states.size - 1)
+  }
+
+  first = input.peek()
+  if input.eat("clock") {
+    for name in comma_names(edit input) {
+      full_name = @full_name(machine, name)
+      @add_name(name, full_name, :clock(@model.clocks.size))
+      @model.clocks.push(full_name)
+    }
+  } else if input.eat("}") {
+    if @model.machines[machine].states.is_empty() { fail first.mistake("a machine needs a state") }
+    @machine = none
+  } else {
+    fail input.expected("clock, state, an edge or '}'")
+  }
+
+  none
+}
+
+fn comma_names(edit input: Statement) -> List<Token> {
+  var names: List<Token> = [input.name()]
+  while input.eat(",") { names.push(input.name()) }
+  names
+}
+
+fn declared_twice(name: Token) -> tokens.Mistake { name.mistake("'{name.text}' is declared twice") }
+
+fn Parser.add_name(edit self, name: Token, key: Str, meaning: Meaning) {
+  if @names.has(key) { fail declared_twice(name) }
+  @names[key] = meaning
+}
+
+fn Parser.full_name(self, machine: Size, name: Token) -> Text {
+  "{@model.machines[machine].name}.{name.text}"
+}
+
+// The second pass.
+fn Parser.define(edit self, edit input: Statement, subject: Subject) {
+  match subject {
+    :stay(machine, state) => if input.eat("while") {
+      @machine = machine
+      stay = @stay(edit input)
+      @model.machines[machine].states[state].stay = stay
+    }
+    :edge(machine) => {
+      @machine = machine
+      edge = @edge(edit input, machine)
+      @model.machines[machine].edges.push(edge)
+    }
+    :limit => {
+      @machine = none
+      name = input.name()
+      if @model.limits.any(limit => limit.name == name.text) { fail declared_twice(name) }
+      input.skip(":")
+      rule = @rule(edit input)
+      @model.limits.push(Limit { name: name.text, rule })
+    }
+  }
+}
+
+fn Parser.stay(self, edit input: Statement) -> List<ClockTest> {
+  var tests = List<ClockTest>()
+  loop {
+    first = input.peek()
+    :clock(test) = @comparison(edit input) else fail not_a_stay(first)
+    if test.relation is not :less | :at_most { fail not_a_stay(first) }
+    if not test.relation.holds(0, test.time) { fail first.mistake("no clock is ever below 0s") }
+    tests.push(test)
+    if not input.eat("and") { return tests }
+  }
+}
+
+fn not_a_stay(token: Token) -> tokens.Mistake {
+  token.mistake("'while' takes upper bounds on clocks, such as t <= 2s")
+}
+
+fn Parser.edge(self, edit input: Statement, machine: Size) -> Edge {
+  line = input.peek().line
+  from = @state(machine, input.name())
+  input.skip("->")
+  var edge = Edge { line, from, to: @state(machine, input.name()) }, clauses = List<Str>()
+  while not input.is_finished() {
+    word = input.peek()
+    if clauses.has(word.text) { fail word.mistake("an edge can only have one '{word.text}'") }
+    clauses.push(word.text)
+    @clause(edit input, machine, edit edge)
+    if edge.sends is not none and edge.receives is not none {
+      fail word.mistake("an edge can't both receive and send, so put a state between the two")
+    }
+  }
+
+  edge
+}
+
+fn Parser.clause(self, edit input: Statement, machine: Size, edit edge: Edge) {
+  if input.eat("when") {
+    edge.guard = @condition(edit input)
+  } else if input.eat("receive") {
+    edge.receives = @signal(input.name())
+  } else if input.eat("send") {
+    edge.sends = @signal(input.name())
+  } else if input.eat("reset") {
+    for name in comma_names(edit input) {
+      some(:clock(clock)) = @names.get(@full_name(machine, name))
+        else fail name.mistake("this machine has no clock '{name.text}'")
+      edge.resets.push(clock)
+    }
+  } else {
+    fail input.expected("when, receive, send or reset")
+  }
+}
+
+fn Parser.rule(self, edit input: Statement) -> Rule {
+  input.skip("never")
+  :forbid(@condition(edit input))
+}
+
+fn Parser.state(self, machine: Size, name: Token) -> Size {
+  owner = @model.machines[machine]
+  owner.states.find_where(state => state.name == name.text)
+    else fail name.mistake("{owner.name} has no state '{name.text}'")
+}
+
+fn Parser.signal(self, name: Token) -> Size {
+  some(:signal(signal)) =
+    @names.get(name.text) else fail name.mistake("'{name.text}' isn't declared as a signal")
+  signal
+}
+
+fn Parser.time(self, edit input: Statement) -> Ticks {
+  token = input.peek()
+  if @names.get(token.text) is some(:time(time)) {
+    _ = input.next()
+    return time
+  }
+
+  if not token.is_number() { fail input.expected("a time, or the name of a const") }
+  times.parse(input.next().text) catch problem { fail token.mistake(problem.message) }
+}

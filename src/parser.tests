@@ -1,0 +1,82 @@
+// The message, after the text from where the mistake was noticed.
+fn complaint(text: Str) -> Text {
+  _ = parse(text) catch mistake {
+    return "{text[mistake.offset..].first_bytes(6)}|{mistake.message}"
+  }
+
+  "no mistake"
+}
+
+fn in_machine(body: Str) -> Text { complaint("signal go machine M \{ clock t state a {body} }") }
+
+test "a whole model is read, and names may come before their declarations" {
+  parsed = parse("""
+    limit safe: never Gate.open and not Arm.parked or Arm.t > swing
+    machine Arm \{
+      parked -> out when Gate.shut receive go reset t
+      clock t
+      state parked
+      state out while t < swing
+    }
+    machine Gate \{ state shut state open shut -> open send go }
+    signal stop, go
+    const swing = 1.5s
+    """)
+  expect parsed.clocks == ["Arm.t"] and parsed.signals == ["stop", "go"]
+  expect parsed.machines[0].states[1].stay
+    == [ClockTest { clock: 0, relation: :less, time: 1_500_000 }]
+  expect parsed.machines[0].edges
+    == [Edge { line: 3, from: 0, to: 1, receives: 1, guard: :in_state(1, 0), resets: [0] }]
+  expect parsed.machines[1].edges == [Edge { line: 8, from: 0, to: 1, sends: 1 }]
+  expect parsed.limits[0].rule == :forbid(:any([
+    :all([:in_state(1, 1), :negation(:in_state(0, 0))]),
+    :clock(ClockTest { clock: 0, relation: :more, time: 1_500_000 }),
+  ]))
+}
+
+test "each symbol is read as its own relation" {
+  (symbol, wanted) = each(
+    ("<", Relation.less),
+    ("<=", Relation.at_most),
+    ("==", Relation.equal),
+    ("!=", Relation.unequal),
+    (">=", Relation.at_least),
+    (">", Relation.more),
+  )
+  expect parse(
+    "machine M \{ clock t state a a -> a when t {symbol} 1us }"
+  ).machines[0].edges[0].guard == :clock(ClockTest { clock: 0, relation: wanted, time: 1 })
+}
+
+test "mistakes in the outline of a model" {
+  expect complaint("") == "|a model needs a machine"
+  expect complaint("machine M \{ }") == "}|a machine needs a state"
+  expect complaint("machine M \{ state a\n") == "\n|expected '}' at the end of the machine"
+  expect complaint("signal a, a") == "a|'a' is declared twice"
+  expect complaint("signal a b") == "b|unexpected 'b'"
+  expect complaint("const c = 0.1us") == "0.1us|a time has to be a whole number of microseconds"
+  expect in_machine("state a") == "a }|'a' is declared twice"
+}
+
+test "mistakes in states and edges" {
+  expect in_machine("while t > 1s")
+    == "t > 1s|'while' takes upper bounds on clocks, such as t <= 2s"
+  expect in_machine("while t < 0s") == "t < 0s|no clock is ever below 0s"
+  expect in_machine("while t < 1s or t < 2s") == "or t <|unexpected 'or'"
+  expect in_machine("a -> b") == "b }|M has no state 'b'"
+  expect in_machine("a -> a reset u") == "u }|this machine has no clock 'u'"
+  expect in_machine("a -> a send t") == "t }|'t' isn't declared as a signal"
+  expect in_machine("a -> a when M.a when M.a") == "when M|an edge can only have one 'when'"
+  expect in_machine("a -> a receive go send go").starts_with("send g|an edge can't both")
+}
+
+test "mistakes in conditions" {
+  expect in_machine("a -> a when t - t < 1s")
+    == "- t < |a clock can only be compared with a fixed time"
+  expect in_machine("a -> a when t < t") == "t }|expected a time, or the name of a const, not 't'"
+  expect in_machine("a -> a when a") == "a }|'a' isn't declared (a state is written Machine.state)"
+  expect in_machine("a -> a when (M.a") == " }|expected ')'"
+  expect in_machine("clock go a -> a when go < 1s")
+    == "go < 1|'go' is a clock, and something else too"
+  expect in_machine("a -> a when {"(".repeat(100_000)}") == "((((((|this is nested too deeply"
+}
