@@ -1,0 +1,102 @@
+// Plays a run on exact clock values, straight from the model. It knows nothing of zones or bounds,
+// so it's a second opinion on every counterexample, and it's the only way to make a Trace.
+import ./model { Action, ClockTest, Condition, Edge, Model, Rule }
+
+// Times in a run are in ticks with `places` decimal places. Only the last step may have no actions.
+pub data Run { places: Size, steps: List<TimedStep> }
+pub data TimedStep { delay: i128, actions: List<Action> }
+
+// Everything about the machines at one moment.
+pub data Snapshot { states: List<Size>, clocks: List<i128> }
+
+// A run that the model allows, and that ends with something wrong.
+pub type Trace { pub readonly run: Run, pub readonly end: Snapshot }
+
+pub type Flaw = bad_delay | bad_step | nothing_wrong
+
+type Player { model: read Model, scale: i128, now: Snapshot }
+
+pub fn confirm(model: Model, rule: Rule, take run: Run) -> Trace {
+  var player = Player.new(model, run.places)
+  for step in run.steps {
+    player.wait(step.delay)
+    if not step.actions.is_empty() { player.act(step.actions) }
+  }
+
+  :forbid(condition) = rule
+  if not player.holds(condition) { fail Flaw.nothing_wrong }
+  Trace { run, end: player.now }
+}
+
+fn Player.new(model: Model, places: Size) -> Player {
+  Player {
+    model,
+    scale: 10.pow(places),
+    now: Snapshot {
+      states: List.filled(model.machines.size, Size(0)),
+      clocks: List.filled(model.clocks.size, i128(0)),
+    },
+  }
+}
+
+// A stay only has upper bounds, so one that holds after a delay has held throughout.
+fn Player.wait(edit self, delay: i128) {
+  for edit clock in @now.clocks { clock += delay }
+  if delay < 0 or @overstayer() is not none { fail Flaw.bad_delay }
+}
+
+fn Player.act(edit self, actions: [Action]) {
+  if not @is_possible(actions) { fail Flaw.bad_step }
+  for action in actions {
+    edge = @model.edge(action)
+    @now.states[action.machine] = edge.to
+    for clock in edge.resets { @now.clocks[clock] = 0 }
+  }
+
+  if @overstayer() is not none { fail Flaw.bad_step }
+}
+
+// Every machine that's ready for the signal has to take one edge that receives it.
+fn Player.is_possible(self, actions: [Action]) -> Bool {
+  [first, ..] = actions else return false
+  if not actions.all(action => @is_enabled(action.machine, @model.edge(action))) { return false }
+  if @model.edge(first).receives is not none { return false }
+  signal = @model.edge(first).sends else return actions.size == 1
+
+  var ready = List<Size>()
+  for index, machine in @model.machines {
+    is_ready = machine.edges.any(edge => edge.receives == signal and @is_enabled(index, edge))
+    if is_ready and index != first.machine { ready.push(index) }
+  }
+
+  receivers = actions[1..]
+  receivers.map(action => action.machine) == ready
+    and receivers.all(action => @model.edge(action).receives == signal)
+}
+
+fn Player.is_enabled(self, machine: Size, edge: Edge) -> Bool {
+  @now.states[machine] == edge.from and @holds(edge.guard)
+}
+
+// A machine that's in a state for longer than it may be.
+fn Player.overstayer(self) -> Size? {
+  for index, machine in @model.machines {
+    if not machine.states[@now.states[index]].stay.all(test => @passes(test)) { return index }
+  }
+
+  none
+}
+
+fn Player.holds(self, condition: Condition) -> Bool {
+  match condition {
+    :in_state(machine, state) => @now.states[machine] == state
+    :clock(test) => @passes(test)
+    :negation(inner) => not @holds(inner)
+    :all(parts) => parts.all(part => @holds(part))
+    :any(parts) => parts.any(part => @holds(part))
+  }
+}
+
+fn Player.passes(self, test: ClockTest) -> Bool {
+  test.relation.holds(@now.clocks[test.clock], @scale * test.time)
+}

@@ -1,0 +1,54 @@
+import ./parser
+
+const gate_text = """
+  signal go
+  machine Timer \{
+    clock t
+    state waiting while t <= 5us
+    state done
+    waiting -> done when t > 2us send go
+  }
+  machine Gate \{
+    clock t
+    state shut
+    state open while t < 1us
+    shut -> open receive go when t < 4us reset t
+  }
+  limit stays_shut: never Gate.open and Gate.t > 0us
+  """
+
+const sends = Action { machine: 0, edge: 0 }
+const hears = Action { machine: 1, edge: 0 }
+
+// The delays are in tenths of a tick.
+fn play(first_delay: Int, actions: [Action], last_delay: Int) -> Trace {
+  gate = parser.parse(gate_text)
+  steps: List<TimedStep> = [
+    TimedStep { delay: first_delay, actions },
+    TimedStep { delay: last_delay, actions: [] },
+  ]
+  confirm(gate, gate.limits[0].rule, Run { places: 1, steps })
+}
+
+test "a run that keeps every bound is confirmed" {
+  expect play(21, [sends, hears], 9).end == Snapshot { states: [1, 1], clocks: [30, 9] }
+}
+
+test "a delay that touches a strict bound is refused" {
+  expect play(20, [sends, hears], 5) fails Flaw.bad_step
+  expect play(40, [sends, hears], 5) fails Flaw.bad_step
+  expect play(30, [sends, hears], 10) fails Flaw.bad_delay
+  expect play(30, [sends, hears], 0) fails Flaw.nothing_wrong
+}
+
+test "a delay may touch an inclusive bound, but can't pass it or be negative" {
+  expect play(50, [sends], 0) fails Flaw.nothing_wrong
+  expect play(51, [sends], 0) fails Flaw.bad_delay
+  expect play(30, [sends, hears], -1) fails Flaw.bad_delay
+}
+
+test "a signal is heard once by whoever is ready, and only if it's sent" {
+  expect play(30, [sends], 5) fails Flaw.bad_step
+  expect play(30, [hears], 5) fails Flaw.bad_step
+  expect play(30, [sends, hears, hears], 5) fails Flaw.bad_step
+}
