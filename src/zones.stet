@@ -161,6 +161,16 @@ pub fn Zone.constrain_all(edit self, constraints: [Constraint]) -> Bool {
   true
 }
 
+// Whether any point of the zone meets all the constraints.
+pub fn Zone.meets_all(self, constraints: [Constraint]) -> Bool {
+  claim every point: Point {
+    if @has(point) and every each in constraints { each.holds_at(point) } { result }
+  }
+
+  var narrowed = copy self
+  narrowed.constrain_all(constraints)
+}
+
 // Adds every point that's reached by letting time pass.
 pub fn Zone.let_time_pass(edit self) {
   claim @width == old @width

@@ -1,0 +1,73 @@
+import ./parser
+import ./times
+
+// The verdict on the first limit. A counterexample is given by its delays.
+fn verdict_on(text: Str, budget_size: Size = 100_000) -> Text {
+  parsed = parser.parse(text)
+  match check(parsed, parsed.limits[0].rule, budget_size) {
+    :proved => "proved"
+    :out_of_budget => "out of budget"
+    :broken(trace) =>
+      trace.run.steps.map(step => times.seconds_text(step.delay, trace.run.places)).join(" ")
+  }
+}
+
+fn race(stay: Str, guard: Str) -> Text {
+  verdict_on("""
+    machine M \{ clock t state a while t {stay} 2s state b a -> b when t {guard} 2s }
+    limit l: never M.b
+    """)
+}
+
+test "bounds that touch allow a step only if both are inclusive" {
+  expect race("<=", ">=") == "2s 0s" and race("<=", "==") == "2s 0s"
+  expect race("<=", ">") == "proved" and race("<", ">=") == "proved" and race("<", ">") == "proved"
+}
+
+// Fischer's protocol, for two machines, with a machine for the shared variable.
+fn fischer(wait: Str) -> Text {
+  var text = "limit exclusive: never P1.inside and P2.inside\n"
+  text += "signal ask1, ask2, free\nmachine Lock \{ state free state by1 state by2\n"
+  for from in ["free", "by1", "by2"] {
+    text += "{from} -> by1 receive ask1 {from} -> by2 receive ask2 {from} -> free receive free\n"
+  }
+
+  text += "}\n"
+  for n in 1..=2 {
+    text += """
+      machine P{n} \{
+        clock t
+        state idle state asking while t <= 2s state waiting state inside
+        idle -> asking when Lock.free reset t
+        asking -> waiting send ask{n} reset t
+        waiting -> inside when Lock.by{n} and t {wait} 2s
+        waiting -> idle when not Lock.by{n}
+        inside -> idle send free
+      }
+
+      """
+  }
+
+  text
+}
+
+test "Fischer's protocol needs its strict bound" {
+  expect verdict_on(fischer(">")) == "proved"
+  expect verdict_on(fischer(">=")) == "0s 0s 0s 2s 0s 2s 0s"
+}
+
+test "a budget that's too small gives no verdict, and never the wrong one" {
+  for (wait, wanted) in [(">", "proved"), (">=", "0s 0s 0s 2s 0s 2s 0s")] {
+    verdicts = List.filled_by(200, size => verdict_on(fischer(wait), size))
+    expect verdicts.chunks_by(verdict => verdict[..]).map(run => run[0])
+      == ["out of budget", wanted]
+  }
+}
+
+test "the search ends though a clock runs on for ever" {
+  expect verdict_on("""
+    machine M \{ clock t, age state a while t <= 1s a -> a when t == 1s reset t }
+    limit l: never M.age == 5.5s and M.t == 0s
+    """)
+    == "proved"
+}
