@@ -1,0 +1,63 @@
+// Words verdicts and traces for the terminal.
+import unicode
+import ./checker { Verdict }
+import ./model { Action, Model }
+import ./replay { Trace }
+import ./times { seconds_text }
+
+pub fn verdict_text(model: Model, name: Str, verdict: Verdict) -> Text {
+  match verdict {
+    :proved => "proved: {name}\n"
+    :broken(trace) => "BROKEN: {name}\n{trace_text(model, trace)}"
+    :out_of_budget => "UNDECIDED: {name} (the budget ran out, so try a larger --budget)\n"
+  }
+}
+
+fn trace_text(model: Model, trace: Trace) -> Text {
+  text = steps_text(model, trace) + "The forbidden condition now holds.\n" + end_text(model, trace)
+  text.lines().map(line => "  {line}\n").join("") + "\n"
+}
+
+fn steps_text(model: Model, trace: Trace) -> Text {
+  places = trace.run.places
+  var rows: List<List<Text>> = [["delay", "time", "step"]], time: i128 = 0
+  for step in trace.run.steps {
+    time += step.delay
+    delay = "+{seconds_text(step.delay, places)}"
+    now = seconds_text(time, places)
+    if step.actions.is_empty() and step.delay > 0 { rows.push([delay, now, "(time passes)"]) }
+    for at, action in step.actions {
+      text = action_text(model, action)
+      rows.push(if at == 0 { [delay, now, text] } else { ["", "", "  {text}"] })
+    }
+  }
+
+  if rows.size == 1 { rows.push(["+0s", "0s", "(the machines start)"]) }
+  unicode.format_table(rows, [])
+}
+
+fn action_text(model: Model, action: Action) -> Text {
+  machine = model.machines[action.machine]
+  edge = model.edge(action)
+  var text = "{machine.name}: {machine.states[edge.from].name} -> {machine.states[edge.to].name}"
+  if edge.sends is some(signal) { text += ", sends {model.signals[signal]}" }
+  if edge.receives is some(signal) { text += ", receives {model.signals[signal]}" }
+  "{text} (line {edge.line})"
+}
+
+fn end_text(model: Model, trace: Trace) -> Text {
+  var states = List<Text>(), clocks = List<Text>()
+  for at, machine in model.machines {
+    states.push("{machine.name}.{machine.states[trace.end.states[at]].name}")
+  }
+
+  for at, name in model.clocks {
+    clocks.push("{name} = {seconds_text(trace.end.clocks[at], trace.run.places)}")
+  }
+
+  listing("States", states) + listing("Clocks", clocks)
+}
+
+fn listing(title: Str, items: [Text]) -> Text {
+  if items.is_empty() { "" } else { "{title}: {items.join(", ")}\n" }
+}
