@@ -1,24 +1,41 @@
 // Decides a model's limits.
 import ./budget { Budget, OutOfBudget }
-import ./model { Model, Rule }
+import ./model { Goal, Model, Rule }
 import ./network { Network }
 import ./replay { Run, TimedStep, Trace }
 import ./schedule { Leg }
 import ./search { Stage }
 
-pub type Verdict = proved | broken(Trace) | out_of_budget
+pub type Verdict =
+  | proved
+  | broken(Trace)
+  | out_of_budget
+  | unfounded  // No run breaks the limit, but the model wasn't shown to be sound.
 
-pub fn check(model: Model, rule: Rule, budget_size: Size) -> Verdict {
-  network = Network(model, rule)
+pub fn check_soundness(model: Model, budget_size: Size) -> Verdict {
+  check(model, :soundness, budget_size)
+}
+
+// `soundness` is the verdict on the model itself. A counterexample stands whatever that is.
+pub fn check_limit(model: Model, rule: Rule, soundness: Verdict, budget_size: Size) -> Verdict {
+  claim if result is :proved { soundness is :proved }
+
+  verdict = check(model, :limit(rule), budget_size)
+  if verdict is :proved and soundness is not :proved { :unfounded } else { verdict }
+}
+
+fn check(model: Model, goal: Goal, budget_size: Size) -> Verdict {
+  network = Network(model, goal)
   var budget = Budget(budget_size)
-  match search.explore(network, edit budget) catch OutOfBudget {} { return :out_of_budget } {
-    :found(path) => :broken(trace_of(network, rule, path))
+  outcome = search.explore(network, edit budget) catch OutOfBudget {} { return :out_of_budget }
+  match outcome {
+    :found(path) => :broken(trace_of(network, path))
     :exhausted(_) => :proved
   }
 }
 
 // Widening only adds points that behave like real ones, so every path that's found has delays.
-fn trace_of(network: Network, rule: Rule, path: [Stage]) -> Trace {
+fn trace_of(network: Network, path: [Stage]) -> Trace {
   legs = path.map(stage => {
     Leg { constraints: stage.stay + stage.move.guard, resets: stage.move.resets }
   })
@@ -28,7 +45,7 @@ fn trace_of(network: Network, rule: Rule, path: [Stage]) -> Trace {
     TimedStep { delay: timing.delays[at], actions: path[at].move.actions }
   })
 
-  replay.confirm(network.model, rule, Run { places: timing.places, steps }) catch flaw {
+  replay.confirm(network.model, network.goal, Run { places: timing.places, steps }) catch flaw {
     panic("a counterexample didn't survive its replay: {flaw}")
   }
 }

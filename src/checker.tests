@@ -1,16 +1,24 @@
 import ./parser
 import ./times
 
-// The verdict on the first limit. A counterexample is given by its delays.
-fn verdict_on(text: Str, budget_size: Size = 100_000) -> Text {
-  parsed = parser.parse(text)
-  match check(parsed, parsed.limits[0].rule, budget_size) {
+// A counterexample is given by its delays.
+fn Verdict.summary(self) -> Text {
+  match self {
     :proved => "proved"
+    :unfounded => "unfounded"
     :out_of_budget => "out of budget"
     :broken(trace) =>
       trace.run.steps.map(step => times.seconds_text(step.delay, trace.run.places)).join(" ")
   }
 }
+
+// The verdict on the first limit, as if the model were sound.
+fn verdict_on(text: Str, budget_size: Size = 100_000) -> Text {
+  parsed = parser.parse(text)
+  check_limit(parsed, parsed.limits[0].rule, :proved, budget_size).summary()
+}
+
+fn soundness_of(text: Str) -> Text { check_soundness(parser.parse(text), 100_000).summary() }
 
 fn race(stay: Str, guard: Str) -> Text {
   verdict_on("""
@@ -70,4 +78,17 @@ test "the search ends though a clock runs on for ever" {
     limit l: never M.age == 5.5s and M.t == 0s
     """)
     == "proved"
+}
+
+test "a step into a state whose time is up is a fault in the model" {
+  (first, second, wanted) = each(
+    ("<= 2s", "<= 2s", "proved"),
+    ("< 2s", "< 2s", "proved"),
+    ("<= 2s", "< 2s", "2s"),
+    ("< 3s", "<= 2s", "2.001s"),
+  )
+  expect soundness_of("""
+    machine M \{ clock t state a while t {first} state b while t {second} state c a -> b b -> c }
+    """)
+    == wanted
 }

@@ -40,7 +40,7 @@ fn Standing.with_verdict(self, verdict: Verdict) -> Standing {
   match verdict {
     :proved => self
     :broken(_) => :broken
-    :out_of_budget => if self is :broken { :broken } else { :undecided }
+    :out_of_budget | :unfounded => if self is :broken { :broken } else { :undecided }
   }
 }
 
@@ -70,9 +70,12 @@ fn print(text: Str) {
 
 fn run(options: Options) -> Standing {
   model = read_model(options.model)
-  var standing = Standing.proved
-  for limit in chosen_limits(model, options.limit) {
-    verdict = checker.check(model, limit.rule, options.budget)
+  limits = chosen_limits(model, options.limit)
+  soundness = checker.check_soundness(model, options.budget)
+  print(report.soundness_text(model, soundness))
+  var standing = Standing.proved.with_verdict(soundness)
+  for limit in limits {
+    verdict = checker.check_limit(model, limit.rule, soundness, options.budget)
     print(report.verdict_text(model, limit.name, verdict))
     standing = standing.with_verdict(verdict)
   }

@@ -32,6 +32,7 @@ const gate = """
 
 test "each limit is proved or given a trace" with scenarios {
   stdout = """
+    the model is sound
     proved: arm_is_not_under
     BROKEN: arm_is_parked
       delay    time    step
@@ -52,17 +53,40 @@ test "each limit is proved or given a trace" with scenarios {
 test "one limit can be chosen" with scenarios {
   with_model(gate, () => {
     expect run_command("model --limit arm_is_not_under")
-      == CommandResult { stdout: "proved: arm_is_not_under\n" }
+      == CommandResult { stdout: "the model is sound\nproved: arm_is_not_under\n" }
     expect run_command("model --limit arm")
       == CommandResult { exit_code: 2, stderr: "ontime: the model has no limit 'arm'\n" }
   })
 }
 
 test "running out of budget has its own word and exit code" with scenarios {
-  stdout = "UNDECIDED: arm_is_not_under (the budget ran out, so try a larger --budget)\n"
+  stdout = """
+    UNDECIDED: whether the model is sound (the budget ran out, so try a larger --budget)
+    UNDECIDED: arm_is_not_under (the budget ran out, so try a larger --budget)
+
+    """
   with_model(gate, () => {
     expect run_command("model --limit arm_is_not_under --budget 3")
       == CommandResult { exit_code: 3, stdout }
+  })
+}
+
+test "a faulty model gets a trace, and no proofs" with scenarios {
+  forgetful = gate.replace("receive leave reset t", "receive leave").replace("t <= 1s", "t <= 4s")
+  stdout = """
+    FAULT in the model
+      delay    time    step
+      +3.001s  3.001s  Arm: under -> parking, sends leave (line 7)
+                         Gate: shut -> waiting, receives leave (line 15)
+      The 'while' of Gate.waiting is already false. Is a reset missing?
+      States: Arm.parking, Gate.waiting
+      Clocks: Arm.t = 0s, Gate.t = 3.001s
+
+    UNDECIDED: arm_is_not_under (no run breaks it, but the model isn't known to be sound)
+
+    """
+  with_model(forgetful, () => {
+    expect run_command("model --limit arm_is_not_under") == CommandResult { exit_code: 1, stdout }
   })
 }
 
@@ -88,7 +112,10 @@ test "a damaged model is refused or checked, without a panic" (position: u16, ne
     return
   }
 
+  soundness = checker.check_soundness(damaged, 1000)
+  _ = report.soundness_text(damaged, soundness)
   for limit in damaged.limits {
-    _ = report.verdict_text(damaged, limit.name, checker.check(damaged, limit.rule, 1000))
+    verdict = checker.check_limit(damaged, limit.rule, soundness, 1000)
+    _ = report.verdict_text(damaged, limit.name, verdict)
   }
 }

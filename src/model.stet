@@ -46,6 +46,10 @@ pub data Limit { name: Text, rule: Rule }
 
 pub type Rule = forbid(Condition)
 
+// What a check sets out to show. A model is sound if no run of it comes to a step that makes no
+// sense, such as one into a state that the machine should already have left.
+pub type Goal = soundness | limit(Rule)
+
 // One machine's part in a step. A step is an edge that receives nothing, followed by the edges
 // that receive its signal, in the order of their machines.
 pub data Action { machine: Size, edge: Size }

@@ -2,7 +2,7 @@
 import ./budget { Budget }
 import ./cases { Case, Situation, both, zone_clock }
 import ./ceilings { Ceilings }
-import ./model { Action, Condition, Model, Rule }
+import ./model { Action, ClockTest, Goal, Model }
 
 // A step, and one case in which it can be taken.
 pub data Move { actions: List<Action>, guard: Case, resets: List<Size> = [] }
@@ -14,12 +14,12 @@ pub data Outlook { moves: List<(Move, Situation)> = [], endings: List<Move> = []
 pub type Network {
   pub readonly model: read Model,
   pub readonly width: Size,
-  rule: read Rule,
+  pub readonly goal: read Goal,
   ceilings: Ceilings,
   leaving: List<List<List<Action>>>,  // For each machine and state, the edges out of it.
 }
 
-pub fn Network.new(model: Model, rule: Rule) -> Network {
+pub fn Network.new(model: Model, goal: Goal) -> Network {
   var leaving = model.machines.map(machine => List.filled(machine.states.size, List<Action>()))
   for machine, each in model.machines {
     for at, edge in each.edges {
@@ -27,9 +27,16 @@ pub fn Network.new(model: Model, rule: Rule) -> Network {
     }
   }
 
-  :forbid(condition) = rule
   width = zone_clock(model.clocks.size)
-  Network { model, width, rule, ceilings: Ceilings(model, width, condition.clock_tests()), leaving }
+  Network { model, width, goal, ceilings: Ceilings(model, width, tests_of(goal)), leaving }
+}
+
+// The tests that a goal itself makes on clocks.
+fn tests_of(goal: Goal) -> List<ClockTest> {
+  match goal {
+    :soundness => []
+    :limit(:forbid(condition)) => condition.clock_tests()
+  }
 }
 
 pub fn Network.start(self) -> Situation {
@@ -43,20 +50,20 @@ pub fn Network.ceilings_at(self, situation: Situation) -> ceilings.Row {
 // The bounds that clocks have to keep for the machines to stay as they are.
 pub fn Network.stay(self, situation: Situation) -> Case {
   var constraints = Case()
-  for machine, state in situation.states {
-    for test in @model.machines[machine].states[state].stay {
-      [only] = cases.of_test(test, true) else panic("an upper bound is a single case")
-      constraints.extend(only)
-    }
-  }
-
+  for machine, state in situation.states { constraints.append(@stay_of(machine, state)) }
   constraints
+}
+
+fn Network.stay_of(self, machine: Size, state: Size) -> Case {
+  @model.machines[machine].states[state].stay.flat_map(test => {
+    [only] = cases.of_test(test, true) else panic("an upper bound is a single case")
+    only
+  })
 }
 
 pub fn Network.outlook(self, situation: Situation, edit budget: Budget) -> Outlook {
   var outlook = Outlook {}
-  :forbid(condition) = @rule
-  for guard in situation.cases(condition, true, edit budget) {
+  for guard in take @breaches(situation, edit budget) {
     outlook.endings.push(Move { actions: [], guard })
   }
 
@@ -66,12 +73,29 @@ pub fn Network.outlook(self, situation: Situation, edit budget: Budget) -> Outlo
       for move in take @moves_started_by(action, situation, edit budget) {
         budget.spend()
         target = @after(situation, move.actions)
+        if @goal is :soundness { outlook.endings.append(@late_arrivals(move, target)) }
         outlook.moves.push((move, target))
       }
     }
   }
 
   outlook
+}
+
+// The cases in which a limit is broken.
+fn Network.breaches(self, situation: Situation, edit budget: Budget) -> List<Case> {
+  match @goal {
+    :soundness => []
+    :limit(:forbid(condition)) => situation.cases(condition, true, edit budget)
+  }
+}
+
+// The cases in which a move takes a machine to a state whose time is already up.
+fn Network.late_arrivals(self, move: Move, target: Situation) -> List<Move> {
+  move.actions
+    .flat_map(action => @stay_of(action.machine, target.states[action.machine]))
+    .filter(constraint => not move.resets.has(constraint.left))
+    .map(constraint => Move { ..move, guard: move.guard + [constraint.negated()] })
 }
 
 fn Network.moves_started_by(

@@ -10,7 +10,8 @@ test "a signal reaches whoever is ready, and is lost just where they aren't" {
     machine Busy \{ state a state b b -> a receive go }
     limit any: never Busy.b
     """)
-  network = Network(parsed, parsed.limits[0].rule)
+  goal = Goal.limit(parsed.limits[0].rule)
+  network = Network(parsed, goal)
   var budget = Budget(100)
   sends = Action { machine: 0, edge: 0 }
   heard = Move {

@@ -1,6 +1,6 @@
 // Plays a run on exact clock values, straight from the model. It knows nothing of zones or bounds,
 // so it's a second opinion on every counterexample, and it's the only way to make a Trace.
-import ./model { Action, ClockTest, Condition, Edge, Model, Rule }
+import ./model { Action, ClockTest, Condition, Edge, Goal, Model }
 
 // Times in a run are in ticks with `places` decimal places. Only the last step may have no actions.
 pub data Run { places: Size, steps: List<TimedStep> }
@@ -10,23 +10,35 @@ pub data TimedStep { delay: i128, actions: List<Action> }
 pub data Snapshot { states: List<Size>, clocks: List<i128> }
 
 // A run that the model allows, and that ends with something wrong.
-pub type Trace { pub readonly run: Run, pub readonly end: Snapshot }
+pub type Trace { pub readonly run: Run, pub readonly end: Snapshot, pub readonly finding: Finding }
+
+pub type Finding = forbidden | late_arrival(machine: Size)
 
 pub type Flaw = bad_delay | bad_step | nothing_wrong
 
 type Player { model: read Model, scale: i128, now: Snapshot }
 
-pub fn confirm(model: Model, rule: Rule, take run: Run) -> Trace {
+pub fn confirm(model: Model, goal: Goal, take run: Run) -> Trace {
   var player = Player.new(model, run.places)
   for step in run.steps {
+    if player.fault() is not none { fail Flaw.bad_step }
     player.wait(step.delay)
     if not step.actions.is_empty() { player.act(step.actions) }
   }
 
-  :forbid(condition) = rule
-  if not player.holds(condition) { fail Flaw.nothing_wrong }
-  Trace { run, end: player.now }
+  finding = player.finding(goal) else fail Flaw.nothing_wrong
+  Trace { run, end: player.now, finding }
 }
+
+fn Player.finding(self, goal: Goal) -> Finding? {
+  :limit(rule) = goal else return @fault()
+  if @fault() is not none { fail Flaw.bad_step }
+  :forbid(condition) = rule
+  if @holds(condition) { :forbidden } else { none }
+}
+
+// What's wrong with the model, if the last step showed anything.
+fn Player.fault(self) -> Finding? { :late_arrival(try @overstayer()) }
 
 fn Player.new(model: Model, places: Size) -> Player {
   Player {
@@ -52,8 +64,6 @@ fn Player.act(edit self, actions: [Action]) {
     @now.states[action.machine] = edge.to
     for clock in edge.resets { @now.clocks[clock] = 0 }
   }
-
-  if @overstayer() is not none { fail Flaw.bad_step }
 }
 
 // Every machine that's ready for the signal has to take one edge that receives it.

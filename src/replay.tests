@@ -27,7 +27,7 @@ fn play(first_delay: Int, actions: [Action], last_delay: Int) -> Trace {
     TimedStep { delay: first_delay, actions },
     TimedStep { delay: last_delay, actions: [] },
   ]
-  confirm(gate, gate.limits[0].rule, Run { places: 1, steps })
+  confirm(gate, :limit(gate.limits[0].rule), Run { places: 1, steps })
 }
 
 test "a run that keeps every bound is confirmed" {

@@ -5,17 +5,39 @@ import ./model { Action, Model }
 import ./replay { Trace }
 import ./times { seconds_text }
 
+pub fn soundness_text(model: Model, verdict: Verdict) -> Text {
+  match verdict {
+    :proved => "the model is sound\n"
+    :broken(trace) => "FAULT in the model\n{trace_text(model, trace)}"
+    :out_of_budget | :unfounded => verdict_text(model, "whether the model is sound", verdict)
+  }
+}
+
 pub fn verdict_text(model: Model, name: Str, verdict: Verdict) -> Text {
   match verdict {
     :proved => "proved: {name}\n"
     :broken(trace) => "BROKEN: {name}\n{trace_text(model, trace)}"
     :out_of_budget => "UNDECIDED: {name} (the budget ran out, so try a larger --budget)\n"
+    :unfounded => "UNDECIDED: {name} (no run breaks it, but the model isn't known to be sound)\n"
   }
 }
 
 fn trace_text(model: Model, trace: Trace) -> Text {
-  text = steps_text(model, trace) + "The forbidden condition now holds.\n" + end_text(model, trace)
+  text = "{steps_text(model, trace)}{finding_text(model, trace)}\n{end_text(model, trace)}"
   text.lines().map(line => "  {line}\n").join("") + "\n"
+}
+
+fn finding_text(model: Model, trace: Trace) -> Text {
+  match trace.finding {
+    :forbidden => "The forbidden condition now holds."
+    :late_arrival(machine) =>
+      "The 'while' of {state_name(model, trace, machine)} is already false. Is a reset missing?"
+  }
+}
+
+// The state that a machine ends in.
+fn state_name(model: Model, trace: Trace, machine: Size) -> Text {
+  "{model.machines[machine].name}.{model.machines[machine].states[trace.end.states[machine]].name}"
 }
 
 fn steps_text(model: Model, trace: Trace) -> Text {
@@ -46,11 +68,8 @@ fn action_text(model: Model, action: Action) -> Text {
 }
 
 fn end_text(model: Model, trace: Trace) -> Text {
-  var states = List<Text>(), clocks = List<Text>()
-  for at, machine in model.machines {
-    states.push("{machine.name}.{machine.states[trace.end.states[at]].name}")
-  }
-
+  states = List.filled_by(model.machines.size, machine => state_name(model, trace, machine))
+  var clocks = List<Text>()
   for at, name in model.clocks {
     clocks.push("{name} = {seconds_text(trace.end.clocks[at], trace.run.places)}")
   }
