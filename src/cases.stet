@@ -8,7 +8,7 @@ import ./zones { Constraint, Point, zero_clock }
 pub type Case = List<Constraint>
 
 // Everything about the machines but their clocks.
-pub data Situation { states: List<Size> }
+pub data Situation { states: List<Size>, values: List<Int> }
 
 // The model counts its clocks from 0, and zones count them from 1.
 pub fn zone_clock(model_clock: Size) -> Size { model_clock + 1 }
@@ -62,6 +62,8 @@ pub fn Situation.cases(
   match condition {
     :in_state(machine, state) => always_if((@states[machine] == state) == wanted)
     :clock(test) => of_test(test, wanted)
+    :values(left, relation, right) =>
+      always_if(relation.holds(left.value(@values), right.value(@values)) == wanted)
     :negation(inner) => @cases(inner, not wanted, edit budget)
     :all(parts) => @combined(parts, wanted, needs_all: wanted, budget: edit budget)
     :any(parts) => @combined(parts, wanted, needs_all: not wanted, budget: edit budget)

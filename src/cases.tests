@@ -4,7 +4,11 @@ import ./parser
 fn count_cases(condition: Str, wanted: Bool, size: Size = 100) -> Int {
   parsed = parser.parse("machine M \{ clock t, u state a state b a -> b when {condition} }")
   var budget = Budget(size)
-  Situation { states: [0] }.cases(parsed.machines[0].edges[0].guard, wanted, edit budget).size
+  Situation { states: [0], values: [] }.cases(
+    parsed.machines[0].edges[0].guard,
+    wanted,
+    edit budget,
+  ).size
 }
 
 test "states are settled at once, and clocks are left as cases" {

@@ -32,27 +32,21 @@ test "bounds that touch allow a step only if both are inclusive" {
   expect race("<=", ">") == "proved" and race("<", ">=") == "proved" and race("<", ">") == "proved"
 }
 
-// Fischer's protocol, for two machines, with a machine for the shared variable.
+// Fischer's protocol, for two machines.
 fn fischer(wait: Str) -> Text {
-  var text = "limit exclusive: never P1.inside and P2.inside\n"
-  text += "signal ask1, ask2, free\nmachine Lock \{ state free state by1 state by2\n"
-  for from in ["free", "by1", "by2"] {
-    text += "{from} -> by1 receive ask1 {from} -> by2 receive ask2 {from} -> free receive free\n"
-  }
-
-  text += "}\n"
+  var text = "var owner: 0..2 = 0 limit exclusive: never P1.inside and P2.inside"
   for n in 1..=2 {
     text += """
+
       machine P{n} \{
         clock t
         state idle state asking while t <= 2s state waiting state inside
-        idle -> asking when Lock.free reset t
-        asking -> waiting send ask{n} reset t
-        waiting -> inside when Lock.by{n} and t {wait} 2s
-        waiting -> idle when not Lock.by{n}
-        inside -> idle send free
+        idle -> asking when owner == 0 reset t
+        asking -> waiting set owner = {n} reset t
+        waiting -> inside when owner == {n} and t {wait} 2s
+        waiting -> idle when owner != {n}
+        inside -> idle set owner = 0
       }
-
       """
   }
 
@@ -91,4 +85,15 @@ test "a step into a state whose time is up is a fault in the model" {
     machine M \{ clock t state a while t {first} state b while t {second} state c a -> b b -> c }
     """)
     == wanted
+}
+
+test "guards see the values from before a step, and the sender's updates come first" {
+  expect verdict_on("""
+    signal go
+    var n: 0..9 = 1
+    machine Receiver \{ state a state b a -> b receive go when n == 1 set n = n + n }
+    machine Sender \{ state a state b a -> b send go set n = n + 2 }
+    limit l: never Sender.b and n != 6
+    """)
+    == "proved"
 }

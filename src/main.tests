@@ -90,6 +90,23 @@ test "a faulty model gets a trace, and no proofs" with scenarios {
   })
 }
 
+test "a variable that leaves its range is a fault" with scenarios {
+  stdout = """
+    FAULT in the model
+      delay  time  step
+      +0s    0s    Arm: a -> a (line 1)
+      +0s    0s    Arm: a -> a (line 1)
+      This would set cups to 5, outside 0..4.
+      States: Arm.a
+      Variables: cups = 4
+
+
+    """
+  with_model("var cups: 0..4 = 3 machine Arm \{ state a a -> a set cups = cups + 1 }", () => {
+    expect run_command("model") == CommandResult { exit_code: 1, stdout }
+  })
+}
+
 test "a bad model or command line exits with 2" with scenarios {
   with_model("machine Arm \{\n  state a while t < 2s\n}", () => {
     stderr = "ontime: model:2:17: 't' isn't declared (a state is written Machine.state)\n"

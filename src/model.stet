@@ -4,9 +4,12 @@ import ./times { Ticks }
 pub data Model {
   clocks: List<Text> = [],  // Each is named in full, as in Vacuum.t.
   signals: List<Text> = [],
+  variables: List<Variable> = [],
   machines: List<Machine> = [],
   limits: List<Limit> = [],
 }
+
+pub data Variable { name: Text, low: Int, high: Int, initial: Int }
 
 // A machine starts in its first state.
 pub data Machine { name: Text, states: List<State> = [], edges: List<Edge> = [] }
@@ -22,11 +25,18 @@ pub data Edge {
   sends: Size? = none,
   guard: Condition = :all([]),
   resets: List<Size> = [],
+  updates: List<Update> = [],
 }
+
+pub data Update { variable: Size, value: Sum }
+
+pub data Sum { added: List<Operand> = [], subtracted: List<Operand> = [] }
+pub type Operand = number(Int) | variable(Size)
 
 pub type Condition =
   | in_state(machine: Size, state: Size)
   | clock(ClockTest)
+  | values(left: Sum, relation: Relation, right: Sum)
   | negation(Condition)
   | all(List<Condition>)
   | any(List<Condition>)
@@ -71,9 +81,37 @@ pub fn Relation.holds(self, left: i128, right: i128) -> Bool {
 
 pub fn Condition.clock_tests(self) -> List<ClockTest> {
   match self {
-    :in_state(_, _) => []
+    :in_state(_, _) | :values(_, _, _) => []
     :clock(test) => [test]
     :negation(inner) => inner.clock_tests()
     :all(parts) | :any(parts) => parts.flat_map(part => part.clock_tests())
+  }
+}
+
+pub fn Sum.value(self, values: [Int]) -> i128 {
+  @added.sum(operand => operand.value(values)) - @subtracted.sum(operand => operand.value(values))
+}
+
+fn Operand.value(self, values: [Int]) -> i128 {
+  match self {
+    :number(number) => number
+    :variable(variable) => values[variable]
+  }
+}
+
+pub data OutOfRange { variable: Size, value: i128 }
+
+// Makes a step's updates one after another, so each sees those before it.
+pub fn Model.update(self, edit values: [Int], actions: [Action]) {
+  for action in actions {
+    for update in @edge(action).updates {
+      variable = @variables[update.variable]
+      value = update.value.value(values)
+      if not variable.low <= value <= variable.high {
+        fail OutOfRange { variable: update.variable, value }
+      }
+
+      values[update.variable] = Int(value)
+    }
   }
 }

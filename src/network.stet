@@ -2,7 +2,7 @@
 import ./budget { Budget }
 import ./cases { Case, Situation, both, zone_clock }
 import ./ceilings { Ceilings }
-import ./model { Action, ClockTest, Goal, Model }
+import ./model { Action, ClockTest, Goal, Model, OutOfRange }
 
 // A step, and one case in which it can be taken.
 pub data Move { actions: List<Action>, guard: Case, resets: List<Size> = [] }
@@ -40,7 +40,10 @@ fn tests_of(goal: Goal) -> List<ClockTest> {
 }
 
 pub fn Network.start(self) -> Situation {
-  Situation { states: List.filled(@model.machines.size, Size(0)) }
+  Situation {
+    states: List.filled(@model.machines.size, Size(0)),
+    values: @model.variables.map(variable => variable.initial),
+  }
 }
 
 pub fn Network.ceilings_at(self, situation: Situation) -> ceilings.Row {
@@ -72,14 +75,23 @@ pub fn Network.outlook(self, situation: Situation, edit budget: Budget) -> Outlo
       if @model.edge(action).receives is not none { continue }
       for move in take @moves_started_by(action, situation, edit budget) {
         budget.spend()
-        target = @after(situation, move.actions)
-        if @goal is :soundness { outlook.endings.append(@late_arrivals(move, target)) }
-        outlook.moves.push((move, target))
+        @add_move(edit outlook, situation, move)
       }
     }
   }
 
   outlook
+}
+
+// A faulty step ends a counterexample to soundness. Other searches just don't take it.
+fn Network.add_move(self, edit outlook: Outlook, situation: Situation, take move: Move) {
+  target = @after(situation, move.actions) catch OutOfRange { .. } {
+    if @goal is :soundness { outlook.endings.push(move) }
+    return
+  }
+
+  if @goal is :soundness { outlook.endings.append(@late_arrivals(move, target)) }
+  outlook.moves.push((move, target))
 }
 
 // The cases in which a limit is broken.
@@ -162,5 +174,6 @@ fn together(firsts: [Move], seconds: [Move], edit budget: Budget) -> List<Move> 
 fn Network.after(self, situation: Situation, actions: [Action]) -> Situation {
   var next = situation
   for action in actions { next.states[action.machine] = @model.edge(action).to }
+  @model.update(edit next.values, actions)
   next
 }

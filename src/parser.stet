@@ -1,12 +1,15 @@
 // Reads a model in two passes, so that a name can be used above the line that declares it.
-import ./model { ClockTest, Condition, Edge, Limit, Machine, Model, Relation, Rule, State }
+import ./model {
+  ClockTest, Condition, Edge, Limit, Machine, Model, Operand, Relation, Rule, State, Sum, Update,
+  Variable,
+}
 import ./times { Ticks }
 import ./tokens { Statement, Token }
 
 part parser_conditions
 
 // What a name stands for. States aren't here, since they're only looked for in their own machine.
-type Meaning = signal(Size) | time(Ticks) | machine(Size) | clock(Size)
+type Meaning = signal(Size) | time(Ticks) | variable(Size) | machine(Size) | clock(Size)
 
 type Parser {
   model: Model = Model {},
@@ -55,6 +58,10 @@ fn Parser.declare(edit self, edit input: Statement) -> Subject? {
     input.skip("=")
     time = @time(edit input)
     @add_name(name, name.text, :time(time))
+  } else if input.eat("var") {
+    name = input.name()
+    @add_name(name, name.text, :variable(@model.variables.size))
+    @model.variables.push(variable(edit input, name))
   } else if input.eat("machine") {
     name = input.name()
     input.skip("\{")
@@ -62,7 +69,7 @@ fn Parser.declare(edit self, edit input: Statement) -> Subject? {
     @machine = @model.machines.size
     @model.machines.push(Machine { name: name.text })
   } else {
-    fail input.expected("signal, const, machine or limit")
+    fail input.expected("signal, const, var, machine or limit")
   }
 
   none
@@ -93,6 +100,19 @@ fn Parser.declare_in_machine(edit self, edit input: Statement, machine: Size) ->
   }
 
   none
+}
+
+// Reads the rest of `var cups: 0..4 = 0`.
+fn variable(edit input: Statement, name: Token) -> Variable {
+  input.skip(":")
+  low = number(edit input)
+  input.skip("..")
+  high = number(edit input)
+  input.skip("=")
+  start = input.peek()
+  initial = number(edit input)
+  if not low <= initial <= high { fail start.mistake("{initial} isn't in {low}..{high}") }
+  Variable { name: name.text, low, high, initial }
 }
 
 fn comma_names(edit input: Statement) -> List<Token> {
@@ -183,9 +203,18 @@ fn Parser.clause(self, edit input: Statement, machine: Size, edit edge: Edge) {
         else fail name.mistake("this machine has no clock '{name.text}'")
       edge.resets.push(clock)
     }
+  } else if input.eat("set") {
+    edge.updates.push(@update(edit input))
+    while input.eat(",") { edge.updates.push(@update(edit input)) }
   } else {
-    fail input.expected("when, receive, send or reset")
+    fail input.expected("when, receive, send, reset or set")
   }
+}
+
+fn Parser.update(self, edit input: Statement) -> Update {
+  variable = @variable(input.name())
+  input.skip("=")
+  Update { variable, value: @sum(edit input) }
 }
 
 fn Parser.rule(self, edit input: Statement) -> Rule {
@@ -203,6 +232,12 @@ fn Parser.signal(self, name: Token) -> Size {
   some(:signal(signal)) =
     @names.get(name.text) else fail name.mistake("'{name.text}' isn't declared as a signal")
   signal
+}
+
+fn Parser.variable(self, name: Token) -> Size {
+  some(:variable(variable)) =
+    @names.get(name.text) else fail name.mistake("'{name.text}' isn't declared as a var")
+  variable
 }
 
 fn Parser.time(self, edit input: Statement) -> Ticks {

@@ -7,7 +7,9 @@ fn complaint(text: Str) -> Text {
   "no mistake"
 }
 
-fn in_machine(body: Str) -> Text { complaint("signal go machine M \{ clock t state a {body} }") }
+fn in_machine(body: Str) -> Text {
+  complaint("signal go var n: 0..1 = 0 machine M \{ clock t state a {body} }")
+}
 
 test "a whole model is read, and names may come before their declarations" {
   parsed = parse("""
@@ -79,4 +81,16 @@ test "mistakes in conditions" {
   expect in_machine("clock go a -> a when go < 1s")
     == "go < 1|'go' is a clock, and something else too"
   expect in_machine("a -> a when {"(".repeat(100_000)}") == "((((((|this is nested too deeply"
+}
+
+test "variables, their sums and their mistakes" {
+  parsed = parse("var n: -2..4 = -1 machine M \{ state a a -> a when 3 > n set n = -n + 1, n = n }")
+  expect parsed.variables == [Variable { name: "n", low: -2, high: 4, initial: -1 }]
+  edge = parsed.machines[0].edges[0]
+  expect edge.guard == :values(Sum { added: [:number(3)] }, :more, Sum { added: [:variable(0)] })
+  expect edge.updates.map(update => update.value.value([4])) == [-3, 4]
+
+  expect complaint("var n: 1..4 = 0") == "0|0 isn't in 1..4"
+  expect in_machine("a -> a when n < 1s") == "1s }|expected a whole number of 64 bits, not '1s'"
+  expect in_machine("a -> a set n = t") == "t }|'t' isn't declared as a var"
 }

@@ -28,15 +28,56 @@ fn Parser.factor(self, edit input: Statement) -> Condition {
   inner
 }
 
-// Reads `Arm.parked`, `Arm.t < 2s`, or `t < 2s` inside a machine.
+// Reads `Arm.parked`, `cups < 4`, `Arm.t < 2s`, or `t < 2s` inside a machine.
 fn Parser.comparison(self, edit input: Statement) -> Condition {
-  if not input.peek().is_name() { fail input.expected("a condition") }
-  name = input.next()
-  match @meaning(name) {
-    :clock(clock) => @clock_test(edit input, clock)
-    :machine(machine) => @member_test(edit input, machine)
-    :signal(_) | :time(_) => fail name.mistake("a condition can't start with '{name.text}'")
+  first = input.peek()
+  if first.is_number() or first.text == "-" { return @value_test(edit input) }
+  if not first.is_name() { fail input.expected("a condition") }
+  match @meaning(first) {
+    :variable(_) => @value_test(edit input)
+    :clock(clock) => {
+      _ = input.next()
+      @clock_test(edit input, clock)
+    }
+    :machine(machine) => {
+      _ = input.next()
+      @member_test(edit input, machine)
+    }
+    :signal(_) | :time(_) => fail first.mistake("a condition can't start with '{first.text}'")
   }
+}
+
+fn Parser.value_test(self, edit input: Statement) -> Condition {
+  :values(@sum(edit input), relation(edit input), @sum(edit input))
+}
+
+fn Parser.sum(self, edit input: Statement) -> Sum {
+  var sum = Sum {}
+  if input.peek().text != "-" { sum.added.push(@operand(edit input)) }
+  loop {
+    if input.eat("+") {
+      sum.added.push(@operand(edit input))
+    } else if input.eat("-") {
+      sum.subtracted.push(@operand(edit input))
+    } else {
+      return sum
+    }
+  }
+}
+
+fn Parser.operand(self, edit input: Statement) -> Operand {
+  if input.peek().is_name() {
+    :variable(@variable(input.next()))
+  } else {
+    :number(number(edit input))
+  }
+}
+
+fn number(edit input: Statement) -> Int {
+  sign = if input.eat("-") { "-" } else { "" }
+  value = "{sign}{input.peek().text}".to_int() else fail input.expected("a whole number of 64 bits")
+  _ = input.next()
+  value
 }
 
 fn Parser.member_test(self, edit input: Statement, machine: Size) -> Condition {

@@ -1,22 +1,22 @@
 // Plays a run on exact clock values, straight from the model. It knows nothing of zones or bounds,
 // so it's a second opinion on every counterexample, and it's the only way to make a Trace.
-import ./model { Action, ClockTest, Condition, Edge, Goal, Model }
+import ./model { Action, ClockTest, Condition, Edge, Goal, Model, OutOfRange }
 
 // Times in a run are in ticks with `places` decimal places. Only the last step may have no actions.
 pub data Run { places: Size, steps: List<TimedStep> }
 pub data TimedStep { delay: i128, actions: List<Action> }
 
 // Everything about the machines at one moment.
-pub data Snapshot { states: List<Size>, clocks: List<i128> }
+pub data Snapshot { states: List<Size>, values: List<Int>, clocks: List<i128> }
 
 // A run that the model allows, and that ends with something wrong.
 pub type Trace { pub readonly run: Run, pub readonly end: Snapshot, pub readonly finding: Finding }
 
-pub type Finding = forbidden | late_arrival(machine: Size)
+pub type Finding = forbidden | late_arrival(machine: Size) | out_of_range(OutOfRange)
 
 pub type Flaw = bad_delay | bad_step | nothing_wrong
 
-type Player { model: read Model, scale: i128, now: Snapshot }
+type Player { model: read Model, scale: i128, now: Snapshot, bad_update: OutOfRange? = none }
 
 pub fn confirm(model: Model, goal: Goal, take run: Run) -> Trace {
   var player = Player.new(model, run.places)
@@ -38,7 +38,10 @@ fn Player.finding(self, goal: Goal) -> Finding? {
 }
 
 // What's wrong with the model, if the last step showed anything.
-fn Player.fault(self) -> Finding? { :late_arrival(try @overstayer()) }
+fn Player.fault(self) -> Finding? {
+  if @bad_update is some(update) { return :out_of_range(update) }
+  :late_arrival(try @overstayer())
+}
 
 fn Player.new(model: Model, places: Size) -> Player {
   Player {
@@ -46,6 +49,7 @@ fn Player.new(model: Model, places: Size) -> Player {
     scale: 10.pow(places),
     now: Snapshot {
       states: List.filled(model.machines.size, Size(0)),
+      values: model.variables.map(variable => variable.initial),
       clocks: List.filled(model.clocks.size, i128(0)),
     },
   }
@@ -64,6 +68,8 @@ fn Player.act(edit self, actions: [Action]) {
     @now.states[action.machine] = edge.to
     for clock in edge.resets { @now.clocks[clock] = 0 }
   }
+
+  @model.update(edit @now.values, actions) catch update { @bad_update = update }
 }
 
 // Every machine that's ready for the signal has to take one edge that receives it.
@@ -101,6 +107,8 @@ fn Player.holds(self, condition: Condition) -> Bool {
   match condition {
     :in_state(machine, state) => @now.states[machine] == state
     :clock(test) => @passes(test)
+    :values(left, relation, right) =>
+      relation.holds(left.value(@now.values), right.value(@now.values))
     :negation(inner) => not @holds(inner)
     :all(parts) => parts.all(part => @holds(part))
     :any(parts) => parts.any(part => @holds(part))

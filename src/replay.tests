@@ -31,7 +31,7 @@ fn play(first_delay: Int, actions: [Action], last_delay: Int) -> Trace {
 }
 
 test "a run that keeps every bound is confirmed" {
-  expect play(21, [sends, hears], 9).end == Snapshot { states: [1, 1], clocks: [30, 9] }
+  expect play(21, [sends, hears], 9).end == Snapshot { states: [1, 1], values: [], clocks: [30, 9] }
 }
 
 test "a delay that touches a strict bound is refused" {

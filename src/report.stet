@@ -32,6 +32,10 @@ fn finding_text(model: Model, trace: Trace) -> Text {
     :forbidden => "The forbidden condition now holds."
     :late_arrival(machine) =>
       "The 'while' of {state_name(model, trace, machine)} is already false. Is a reset missing?"
+    :out_of_range(update) => {
+      variable = model.variables[update.variable]
+      "This would set {variable.name} to {update.value}, outside {variable.low}..{variable.high}."
+    }
   }
 }
 
@@ -69,12 +73,13 @@ fn action_text(model: Model, action: Action) -> Text {
 
 fn end_text(model: Model, trace: Trace) -> Text {
   states = List.filled_by(model.machines.size, machine => state_name(model, trace, machine))
-  var clocks = List<Text>()
+  var values = List<Text>(), clocks = List<Text>()
+  for at, variable in model.variables { values.push("{variable.name} = {trace.end.values[at]}") }
   for at, name in model.clocks {
     clocks.push("{name} = {seconds_text(trace.end.clocks[at], trace.run.places)}")
   }
 
-  listing("States", states) + listing("Clocks", clocks)
+  listing("States", states) + listing("Variables", values) + listing("Clocks", clocks)
 }
 
 fn listing(title: Str, items: [Text]) -> Text {
