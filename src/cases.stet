@@ -7,8 +7,8 @@ import ./zones { Constraint, Point, zero_clock }
 
 pub type Case = List<Constraint>
 
-// Everything about the machines but their clocks.
-pub data Situation { states: List<Size>, values: List<Int> }
+// Everything about a moment but the clocks. `is_waiting` says whether a deadline is running.
+pub data Situation { states: List<Size>, values: List<Int>, is_waiting: Bool = false }
 
 // The model counts its clocks from 0, and zones count them from 1.
 pub fn zone_clock(model_clock: Size) -> Size { model_clock + 1 }

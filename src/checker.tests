@@ -97,3 +97,45 @@ test "guards see the values from before a step, and the sender's updates come fi
     """)
     == "proved"
 }
+
+// The flow may end again and again, and the valve takes up to 2s from the first time.
+fn valve(stay: Str, limit: Str) -> Text {
+  verdict_on("""
+    signal flow_ends, closed
+    machine Meter \{ clock t state on on -> on when t >= 1s send flow_ends reset t }
+    machine Valve \{
+      clock t
+      state open state closing while t {stay} 2s state shut
+      open -> closing receive flow_ends reset t
+      closing -> shut send closed
+    }
+    limit l: after {limit}
+    """)
+}
+
+test "'within' allows a response at the very deadline, and 'before' doesn't" {
+  trigger = each("flow_ends", "Valve.closing")
+  expect valve("<=", "{trigger} expect Valve.shut within 2s") == "proved"
+  expect valve("<=", "{trigger} expect Valve.shut before 2s") == "1s 2s"
+  expect valve("<", "{trigger} expect Valve.shut before 2s") == "proved"
+  expect valve("<", "{trigger} expect Valve.shut within 1999999us") == "1s 1.9999991s"
+}
+
+test "a signal answers only the triggers that came before it" {
+  expect valve("<=", "Valve.closing expect closed within 2s") == "proved"
+  expect valve("<=", "flow_ends expect closed within 2s") == "1s 0s 1s 2.001s"
+  expect valve("<=", "closed expect closed within 9s") == "1s 0s 9.001s"
+}
+
+test "a condition that holds at the start is a trigger" {
+  expect valve("<=", "Valve.open expect flow_ends within 5s") == "5.001s"
+}
+
+test "a later trigger doesn't put a deadline off" {
+  expect verdict_on("""
+    signal beat, reply
+    machine M \{ clock t state a while t <= 1s a -> a when t == 1s send beat reset t }
+    limit l: after beat expect reply within 2.5s
+    """)
+    == "1s 1s 1s 0.501s"
+}

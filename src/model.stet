@@ -54,7 +54,14 @@ pub table Relation | symbol: Str {
 
 pub data Limit { name: Text, rule: Rule }
 
-pub type Rule = forbid(Condition)
+pub type Rule = forbid(Condition) | deadline(Deadline)
+
+// Each trigger has to be followed by the response, in at most `time`, or less if it's strict.
+pub data Deadline { trigger: Event, response: Event, time: Ticks, is_strict: Bool }
+
+// A condition here has no clocks. As a trigger, it counts when it turns true or starts out true,
+// and as a response, whenever it holds. A signal only answers the triggers of earlier steps.
+pub type Event = signal(Size) | condition(Condition)
 
 // What a check sets out to show. A model is sound if no run of it comes to a step that makes no
 // sense, such as one into a state that the machine should already have left.

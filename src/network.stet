@@ -2,6 +2,7 @@
 import ./budget { Budget }
 import ./cases { Case, Situation, both, zone_clock }
 import ./ceilings { Ceilings }
+import ./deadlines
 import ./model { Action, ClockTest, Goal, Model, OutOfRange }
 
 // A step, and one case in which it can be taken.
@@ -27,27 +28,41 @@ pub fn Network.new(model: Model, goal: Goal) -> Network {
     }
   }
 
-  width = zone_clock(model.clocks.size)
+  width = zone_clock(model.clocks.size) + 1
   Network { model, width, goal, ceilings: Ceilings(model, width, tests_of(goal)), leaving }
 }
 
-// The tests that a goal itself makes on clocks.
+// The tests that a goal itself makes on the model's clocks.
 fn tests_of(goal: Goal) -> List<ClockTest> {
   match goal {
-    :soundness => []
+    :soundness | :limit(:deadline(_)) => []
     :limit(:forbid(condition)) => condition.clock_tests()
   }
 }
 
-pub fn Network.start(self) -> Situation {
-  Situation {
+// A clock that comes after the model's own, for the checker to time things by.
+pub fn Network.stopwatch(self) -> Size { @width - 1 }
+
+pub fn Network.start(self, edit budget: Budget) -> Situation {
+  var start = Situation {
     states: List.filled(@model.machines.size, Size(0)),
     values: @model.variables.map(variable => variable.initial),
   }
+
+  if @goal is :limit(:deadline(deadline)) {
+    start.is_waiting = deadlines.wait_after(deadline, none, none, start, edit budget) is :started
+  }
+
+  start
 }
 
 pub fn Network.ceilings_at(self, situation: Situation) -> ceilings.Row {
-  @ceilings.at(situation.states)
+  var row = @ceilings.at(situation.states)
+  if situation.is_waiting and @goal is :limit(:deadline(deadline)) {
+    row[@stopwatch()] = deadline.time
+  }
+
+  row
 }
 
 // The bounds that clocks have to keep for the machines to stay as they are.
@@ -75,7 +90,7 @@ pub fn Network.outlook(self, situation: Situation, edit budget: Budget) -> Outlo
       if @model.edge(action).receives is not none { continue }
       for move in take @moves_started_by(action, situation, edit budget) {
         budget.spend()
-        @add_move(edit outlook, situation, move)
+        @add_move(edit outlook, situation, move, edit budget)
       }
     }
   }
@@ -84,13 +99,26 @@ pub fn Network.outlook(self, situation: Situation, edit budget: Budget) -> Outlo
 }
 
 // A faulty step ends a counterexample to soundness. Other searches just don't take it.
-fn Network.add_move(self, edit outlook: Outlook, situation: Situation, take move: Move) {
-  target = @after(situation, move.actions) catch OutOfRange { .. } {
+fn Network.add_move(
+  self,
+  edit outlook: Outlook,
+  situation: Situation,
+  take move: Move,
+  edit budget: Budget,
+) {
+  var target = @after(situation, move.actions) catch OutOfRange { .. } {
     if @goal is :soundness { outlook.endings.push(move) }
     return
   }
 
   if @goal is :soundness { outlook.endings.append(@late_arrivals(move, target)) }
+  if @goal is :limit(:deadline(deadline)) {
+    sent = @model.edge(move.actions[0]).sends
+    wait = deadlines.wait_after(deadline, situation, sent, target, edit budget)
+    target.is_waiting = wait is not :idle
+    if wait is :started { move.resets.push(@stopwatch()) }
+  }
+
   outlook.moves.push((move, target))
 }
 
@@ -99,6 +127,9 @@ fn Network.breaches(self, situation: Situation, edit budget: Budget) -> List<Cas
   match @goal {
     :soundness => []
     :limit(:forbid(condition)) => situation.cases(condition, true, edit budget)
+    :limit(:deadline(_)) if not situation.is_waiting => []
+    :limit(:deadline(deadline)) =>
+      cases.of_test(deadlines.in_time(deadline, @model.clocks.size), false)
   }
 }
 

@@ -21,7 +21,8 @@ test "a signal reaches whoever is ready, and is lost just where they aren't" {
   }
 
   lost = Move { actions: [sends], guard: [Constraint { left: 0, right: 1, bound: at_most(-4) }] }
-  outlook = network.outlook(network.start(), edit budget)
+  start = network.start(edit budget)
+  outlook = network.outlook(start, edit budget)
   expect outlook.moves.map(((move, _)) => move) == [heard, lost]
   expect outlook.moves.map(((_, target)) => target.states) == [[1, 1, 0], [1, 0, 0]]
   expect outlook.endings.is_empty()

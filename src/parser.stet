@@ -1,7 +1,7 @@
 // Reads a model in two passes, so that a name can be used above the line that declares it.
 import ./model {
-  ClockTest, Condition, Edge, Limit, Machine, Model, Operand, Relation, Rule, State, Sum, Update,
-  Variable,
+  ClockTest, Condition, Deadline, Edge, Event, Limit, Machine, Model, Operand, Relation, Rule,
+  State, Sum, Update, Variable,
 }
 import ./times { Ticks }
 import ./tokens { Statement, Token }
@@ -218,8 +218,28 @@ fn Parser.update(self, edit input: Statement) -> Update {
 }
 
 fn Parser.rule(self, edit input: Statement) -> Rule {
-  input.skip("never")
-  :forbid(@condition(edit input))
+  if input.eat("never") { return :forbid(@condition(edit input)) }
+  if not input.eat("after") { fail input.expected("'never' or 'after'") }
+  trigger = @event(edit input)
+  input.skip("expect")
+  response = @event(edit input)
+  is_strict = input.eat("before")
+  if not is_strict and not input.eat("within") { fail input.expected("'within' or 'before'") }
+  start = input.peek()
+  time = @time(edit input)
+  if is_strict and time == 0 { fail start.mistake("nothing can follow before 0s") }
+  :deadline(Deadline { trigger, response, time, is_strict })
+}
+
+fn Parser.event(self, edit input: Statement) -> Event {
+  first = input.peek()
+  if @names.get(first.text) is some(:signal(_)) { return :signal(@signal(input.next())) }
+  condition = @condition(edit input)
+  if not condition.clock_tests().is_empty() {
+    fail first.mistake("what starts or meets a deadline can't depend on a clock")
+  }
+
+  :condition(condition)
 }
 
 fn Parser.state(self, machine: Size, name: Token) -> Size {

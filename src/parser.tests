@@ -94,3 +94,18 @@ test "variables, their sums and their mistakes" {
   expect in_machine("a -> a when n < 1s") == "1s }|expected a whole number of 64 bits, not '1s'"
   expect in_machine("a -> a set n = t") == "t }|'t' isn't declared as a var"
 }
+
+test "deadlines and their mistakes" {
+  start = "signal go machine M \{ clock t state a } limit l: after"
+  expect parse("{start} go expect M.a before 2us").limits[0].rule == :deadline(Deadline {
+    trigger: :signal(0),
+    response: :condition(:in_state(0, 0)),
+    time: 2,
+    is_strict: true,
+  })
+
+  expect complaint("{start} go expect go") == "|expected 'within' or 'before'"
+  expect complaint("{start} go expect go before 0s") == "0s|nothing can follow before 0s"
+  expect complaint("{start} M.t > 1s expect go within 1s")
+    == "M.t > |what starts or meets a deadline can't depend on a clock"
+}

@@ -1,6 +1,6 @@
 // Plays a run on exact clock values, straight from the model. It knows nothing of zones or bounds,
 // so it's a second opinion on every counterexample, and it's the only way to make a Trace.
-import ./model { Action, ClockTest, Condition, Edge, Goal, Model, OutOfRange }
+import ./model { Action, ClockTest, Condition, Deadline, Edge, Goal, Model, OutOfRange }
 
 // Times in a run are in ticks with `places` decimal places. Only the last step may have no actions.
 pub data Run { places: Size, steps: List<TimedStep> }
@@ -12,18 +12,33 @@ pub data Snapshot { states: List<Size>, values: List<Int>, clocks: List<i128> }
 // A run that the model allows, and that ends with something wrong.
 pub type Trace { pub readonly run: Run, pub readonly end: Snapshot, pub readonly finding: Finding }
 
-pub type Finding = forbidden | late_arrival(machine: Size) | out_of_range(OutOfRange)
+pub type Finding =
+  | forbidden
+  | missed(Deadline, waited: i128)
+  | late_arrival(machine: Size)
+  | out_of_range(OutOfRange)
 
 pub type Flaw = bad_delay | bad_step | nothing_wrong
 
-type Player { model: read Model, scale: i128, now: Snapshot, bad_update: OutOfRange? = none }
+type Player {
+  model: read Model,
+  scale: i128,
+  now: Snapshot,
+  time: i128 = 0,
+  bad_update: OutOfRange? = none,
+  unanswered: List<i128> = [],  // When each trigger came that has had no response.
+  trigger_held: Bool = false,
+}
 
 pub fn confirm(model: Model, goal: Goal, take run: Run) -> Trace {
   var player = Player.new(model, run.places)
+  player.watch(goal, sent: none)
   for step in run.steps {
     if player.fault() is not none { fail Flaw.bad_step }
     player.wait(step.delay)
-    if not step.actions.is_empty() { player.act(step.actions) }
+    [first, ..] = step.actions else continue
+    player.act(step.actions)
+    player.watch(goal, sent: model.edge(first).sends)
   }
 
   finding = player.finding(goal) else fail Flaw.nothing_wrong
@@ -33,8 +48,30 @@ pub fn confirm(model: Model, goal: Goal, take run: Run) -> Trace {
 fn Player.finding(self, goal: Goal) -> Finding? {
   :limit(rule) = goal else return @fault()
   if @fault() is not none { fail Flaw.bad_step }
-  :forbid(condition) = rule
-  if @holds(condition) { :forbidden } else { none }
+  match rule {
+    :forbid(condition) => if @holds(condition) { :forbidden } else { none }
+    :deadline(deadline) => {
+      waited = @time - (try @unanswered.first())
+      allowed = @scale * deadline.time
+      is_late = waited > allowed or (waited == allowed and deadline.is_strict)
+      if is_late { :missed(deadline, waited) } else { none }
+    }
+  }
+}
+
+// Notes what the last step, or the start, did about a deadline.
+fn Player.watch(edit self, goal: Goal, sent: Size?) {
+  :limit(:deadline(deadline)) = goal else return
+  if deadline.response is :signal(signal) and sent == signal { @unanswered.clear() }
+  match deadline.trigger {
+    :signal(signal) => if sent == signal { @unanswered.push(@time) }
+    :condition(condition) => {
+      if @holds(condition) and not @trigger_held { @unanswered.push(@time) }
+      @trigger_held = @holds(condition)
+    }
+  }
+
+  if deadline.response is :condition(condition) and @holds(condition) { @unanswered.clear() }
 }
 
 // What's wrong with the model, if the last step showed anything.
@@ -57,6 +94,7 @@ fn Player.new(model: Model, places: Size) -> Player {
 
 // A stay only has upper bounds, so one that holds after a delay has held throughout.
 fn Player.wait(edit self, delay: i128) {
+  @time += delay
   for edit clock in @now.clocks { clock += delay }
   if delay < 0 or @overstayer() is not none { fail Flaw.bad_delay }
 }

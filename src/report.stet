@@ -30,6 +30,10 @@ fn trace_text(model: Model, trace: Trace) -> Text {
 fn finding_text(model: Model, trace: Trace) -> Text {
   match trace.finding {
     :forbidden => "The forbidden condition now holds."
+    :missed(deadline, waited) => {
+      due = "{if deadline.is_strict { "before" } else { "within" }} {seconds_text(deadline.time)}"
+      "There has been no response for {seconds_text(waited, trace.run.places)}, but one was due {due}."
+    }
     :late_arrival(machine) =>
       "The 'while' of {state_name(model, trace, machine)} is already false. Is a reset missing?"
     :out_of_range(update) => {

@@ -35,7 +35,7 @@ type Search {
 
 pub fn explore(network: Network, edit budget: Budget) -> Outcome {
   var search = Search { network }
-  start = search.place_number(network.start())
+  start = search.place_number(network.start(edit budget))
   search.arrive(start, zones.at_zero(network.width), none, edit budget)
   while search.queue.pop_front() is some(node) {
     zone = search.places[node.place].zones.slots[node.slot] else continue

@@ -1,0 +1,52 @@
+// Follows a deadline through a search. One clock is enough, since the oldest trigger that's still
+// unanswered is the first to be late, and a response answers them all.
+import ./budget { Budget }
+import ./cases { Situation }
+import ./model { ClockTest, Condition, Deadline }
+import ./zones { Point }
+
+pub type Wait = idle | started | continuing
+
+// What a step does to the wait. At the start of a run, `before` is none.
+pub fn wait_after(
+  deadline: Deadline,
+  before: Situation?,
+  sent: Size?,
+  after: Situation,
+  edit budget: Budget,
+) -> Wait {
+  if deadline.response is :condition(wanted) and holds(wanted, after, edit budget) { return :idle }
+  is_answered = deadline.response is :signal(signal) and sent == signal
+  if before is some(earlier) and earlier.is_waiting and not is_answered { return :continuing }
+
+  is_triggered = match deadline.trigger {
+    :signal(signal) => sent == signal
+    :condition(condition) => {
+      has_held = before is some(earlier) and holds(condition, earlier, edit budget)
+      not has_held and holds(condition, after, edit budget)
+    }
+  }
+
+  if is_triggered { :started } else { :idle }
+}
+
+fn holds(condition: Condition, situation: Situation, edit budget: Budget) -> Bool {
+  not situation.cases(condition, true, edit budget).is_empty()
+}
+
+// The test that a clock passes while a response would still be in time.
+pub fn in_time(deadline: Deadline, clock: Size) -> ClockTest {
+  claim result.clock == clock
+  claim every point: Point {
+    waited = point.gap(clock + 1, 0).units
+    allowed = deadline.time * point.scale
+    cases.passes_at(result, point)
+      == if deadline.is_strict { waited < allowed } else { waited <= allowed }
+  }
+
+  ClockTest {
+    clock,
+    relation: if deadline.is_strict { :less } else { :at_most },
+    time: deadline.time,
+  }
+}
