@@ -1,4 +1,6 @@
 import ./parser
+import ./random_models
+import ./regions
 import ./times
 
 // A counterexample is given by its delays.
@@ -138,4 +140,43 @@ test "a later trigger doesn't put a deadline off" {
     limit l: after beat expect reply within 2.5s
     """)
     == "1s 1s 1s 0.501s"
+}
+
+// Compares every verdict on a random model with the plain checker's, and returns what they were.
+fn compare_with_regions(seed: Int) -> List<Text> {
+  text = random_models.model_text(seed)
+  parsed = parser.parse(text)
+  is_faulty = regions.has_faulty_step(parsed)
+  var outcomes: List<Text> = ["faulty {is_faulty}"]
+  expect_verdict(check_soundness(parsed, 100_000), is_faulty, "soundness of\n{text}")
+  for limit in parsed.limits {
+    is_broken = regions.is_broken(parsed, limit.rule)
+    expect_verdict(
+      check_limit(parsed, limit.rule, :proved, 100_000),
+      is_broken,
+      "{limit.name} of\n{text}",
+    )
+    outcomes.push("{limit.name} {is_broken}")
+  }
+
+  outcomes
+}
+
+fn expect_verdict(verdict: Verdict, is_broken: Bool, subject: Str) {
+  agrees = if is_broken { verdict is :broken(_) } else { verdict is :proved }
+  if not agrees {
+    panic("the plain checker disagrees with '{verdict.summary()}' for {subject}")
+  }
+}
+
+test "verdicts match the plain checker's" (seed: Int) { _ = compare_with_regions(seed) }
+
+test "so do those on a fixed set of models, which has plenty of each outcome" {
+  set_time_limit(120s)
+  var counts = Map<Text, Int>()
+  for seed in 0..60 {
+    for outcome in compare_with_regions(seed) { counts.increment(outcome) }
+  }
+
+  expect counts.size == 8 and counts.values().all(count => count >= 10)
 }

@@ -1,0 +1,196 @@
+// A slow and plain checker to compare with, which uses no zones, and none of the program's logic.
+//
+// It visits regions one at a time. Clock values behave alike if they have the same whole ticks, and
+// their fractions are in the same order (Alur and Dill, 1994).
+import ./model { Condition, Edge, Event, Model, Relation, Rule, Sum }
+import ./random_models { longest_time }
+
+// `rank` is 0 for a whole number of ticks, and otherwise its fraction's place among the clocks'.
+data Reading { whole: Int = 0, rank: Int = 0 }
+
+const too_long = Reading { whole: longest_time + 1 }
+
+// The last clock is this checker's own. A run may pick any one trigger to time with it.
+data Region { states: List<Size>, values: List<Int>, clocks: List<Reading>, is_timing: Bool }
+
+pub fn is_broken(model: Model, rule: Rule) -> Bool {
+  reachable(model, rule).keys().any(region => match rule {
+    :forbid(condition) => region.holds(condition)
+    :deadline(deadline) => region.is_timing
+      and region.compare(
+        model.clocks.size,
+        if deadline.is_strict { :at_least } else { :more },
+        deadline.time,
+      )
+  })
+}
+
+pub fn has_faulty_step(model: Model) -> Bool {
+  reachable(model, none).keys().any(region => {
+    region.steps(model).any(step => region.after(model, step) is none)
+  })
+}
+
+fn reachable(model: Model, rule: Rule?) -> Set<Region> {
+  start = Region {
+    states: model.machines.map(_ => Size(0)),
+    values: model.variables.map(variable => variable.initial),
+    clocks: List.filled(model.clocks.size, Reading {}) + [too_long],
+    is_timing: false,
+  }
+
+  var seen = Set<Region>(), pending = observed(rule, none, none, start)
+  while pending.pop() is some(region) {
+    if seen.has(region) { continue }
+    seen.add(region)
+    if region.later().may_stay(model) { pending.push(region.later()) }
+    for step in region.steps(model) {
+      next = region.after(model, step) else continue
+      pending.append(observed(rule, region, step[0].1.sends, next))
+    }
+  }
+
+  seen
+}
+
+// The region after a step, both with and without timing its trigger, if it has one.
+fn observed(rule: Rule?, before: Region?, sent: Size?, take next: Region) -> List<Region> {
+  some(:deadline(deadline)) = rule else return [next]
+  if next.shows(deadline.response, sent) {
+    next.is_timing = false
+    next.clocks[next.clocks.size - 1] = too_long
+    next.renumber()
+  }
+
+  is_old_news = deadline.trigger is :condition(condition)
+    and before is some(earlier)
+    and earlier.holds(condition)
+  is_met = deadline.response is :condition(condition) and next.holds(condition)
+  if next.is_timing or is_old_news or is_met or not next.shows(deadline.trigger, sent) {
+    return [next]
+  }
+
+  var timing = Region { ..next, is_timing: true }
+  timing.clocks[timing.clocks.size - 1] = Reading {}
+  [next, timing]
+}
+
+fn Region.shows(self, event: Event, sent: Size?) -> Bool {
+  match event {
+    :signal(signal) => sent == signal
+    :condition(condition) => @holds(condition)
+  }
+}
+
+// Each step is a list of machines and their edges.
+fn Region.steps(self, model: Model) -> List<List<(Int, Edge)>> {
+  enabled = List.filled_by(model.machines.size, machine => {
+    model.machines[machine].edges.filter(
+      edge => edge.from == @states[machine] and @holds(edge.guard)
+    )
+  })
+
+  var steps = List<List<(Int, Edge)>>()
+  for machine, edges in enabled {
+    for edge in edges.filter(each => each.receives is none) {
+      var variants: List<List<(Int, Edge)>> = [[(machine, edge)]]
+      for other, choices in enabled {
+        ready = choices.filter(choice => choice.receives == edge.sends)
+        if edge.sends is none or other == machine or ready.is_empty() { continue }
+        variants = variants.flat_map(step => ready.map(choice => step + [(other, choice)]))
+      }
+
+      steps.append(variants)
+    }
+  }
+
+  steps
+}
+
+// This is none if the step is faulty.
+fn Region.after(self, model: Model, step: [(Int, Edge)]) -> Region? {
+  var next = copy self
+  for (machine, edge) in step {
+    next.states[machine] = edge.to
+    for clock in edge.resets { next.clocks[clock] = Reading {} }
+    for update in edge.updates {
+      value = next.total(update.value)
+      variable = model.variables[update.variable]
+      if value < variable.low or value > variable.high { return none }
+      next.values[update.variable] = value
+    }
+  }
+
+  next.renumber()
+  if next.may_stay(model) { next } else { none }
+}
+
+// The next region that time leads to.
+fn Region.later(self) -> Region {
+  has_whole = @clocks.any(clock => clock != too_long and clock.rank == 0)
+  highest = @clocks.map(clock => clock.rank).max()
+  var next = copy self
+  for edit clock in next.clocks {
+    if clock == too_long { continue }
+    if has_whole {
+      clock.rank += 1
+    } else if clock.rank == highest {
+      clock = Reading { whole: clock.whole + 1 }
+    }
+
+    if clock.whole == longest_time and clock.rank > 0 { clock = too_long }
+  }
+
+  next.renumber()
+  next
+}
+
+fn Region.renumber(edit self) {
+  var ranks = @clocks.map(clock => clock.rank) + [0]
+  ranks.sort()
+  ranks.dedup()
+  for edit clock in @clocks { clock.rank = ranks.count(rank => rank < clock.rank) }
+}
+
+fn Region.may_stay(self, model: Model) -> Bool {
+  for at, machine in model.machines {
+    if not machine.states[@states[at]].stay.all(test => @holds(:clock(test))) { return false }
+  }
+
+  true
+}
+
+fn Region.holds(self, condition: Condition) -> Bool {
+  match condition {
+    :in_state(machine, state) => @states[machine] == state
+    :clock(test) => @compare(test.clock, test.relation, test.time)
+    :values(left, relation, right) => allows(relation, @total(left) - @total(right))
+    :negation(inner) => not @holds(inner)
+    :all(parts) => parts.all(part => @holds(part))
+    :any(parts) => parts.any(part => @holds(part))
+  }
+}
+
+fn Region.compare(self, clock: Size, relation: Relation, time: Int) -> Bool {
+  allows(relation, 2 * (@clocks[clock].whole - time) + Int(@clocks[clock].rank > 0))
+}
+
+fn allows(relation: Relation, difference: Int) -> Bool {
+  if difference < 0 { return relation is :less | :at_most | :unequal }
+  if difference > 0 { return relation is :more | :at_least | :unequal }
+  relation is :at_most | :equal | :at_least
+}
+
+fn Region.total(self, sum: Sum) -> Int {
+  var total = 0
+  for (operands, sign) in [(sum.added, 1), (sum.subtracted, -1)] {
+    for operand in operands {
+      total += sign * match operand {
+        :number(number) => number
+        :variable(at) => @values[at]
+      }
+    }
+  }
+
+  total
+}
