@@ -1,6 +1,8 @@
 // Zones: convex sets of clock values, described by a bound on the difference of each two clocks.
 import ./bounds { Bound, Gap, at_most, below, unbounded }
 
+part zones_backward
+
 // Clocks are numbered from 1. This one is always zero, so that a bound on a single clock is a bound
 // on a difference too.
 pub const zero_clock: Size = 0

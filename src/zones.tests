@@ -46,7 +46,14 @@ test "widening keeps what's under the ceilings, and forgets the rest" {
 
 type Clock = Int where 0 <= it <= 3
 type Small = Int where -4 <= it <= 4
-type Change = bound(Clock, Clock, Small, Bool) | wait | reset(Clock) | widen(Small, Small, Small)
+
+type Change =
+  | bound(Clock, Clock, Small, Bool)
+  | wait
+  | rewind
+  | reset(Clock)
+  | undo_reset(Clock)
+  | widen(Small, Small, Small)
 
 fn Zone.apply(edit self, change: Change) {
   match change {
@@ -55,6 +62,8 @@ fn Zone.apply(edit self, change: Change) {
       _ = @constrain(Constraint { left, right, bound })
     }
     :wait => @let_time_pass()
+    :rewind => @let_time_rewind()
+    :undo_reset(clock) => if clock > 0 { _ = @undo_reset(clock) }
     :reset(clock) => if clock > 0 { @reset(clock) }
     :widen(a, b, c) => @widen([0, a, b, c].map(ticks => if ticks < 0 { none } else { some(ticks) }))
   }
@@ -73,5 +82,49 @@ test "every change leaves the bounds tight, and the zone not empty" (changes: Li
         }
       }
     }
+  }
+}
+
+test "working backward undoes a wait and a reset" {
+  var zone = staggered()
+  expect zone.constrain(lower(2, at_most(-1)))
+  zone.let_time_rewind()
+  expect zone == staggered()
+  expect zone.undo_reset(2)
+  expect zone.at(1, 0) == below(3) and zone.at(0, 1) == at_most(-2) and zone.at(2, 0) == unbounded
+  expect not zone.undo_reset(1)
+}
+
+fn zone_after(changes: [Change]) -> Zone {
+  var zone = at_zero(4)
+  zone.let_time_pass()
+  for change in changes { zone.apply(change) }
+  zone
+}
+
+// The values are in quarters of a tick.
+fn Zone.has_values(self, values: [Int]) -> Bool {
+  @constraints().all(each => {
+    gap = values[each.left] - values[each.right]
+    gap < 4 * each.bound.ticks() or (gap == 4 * each.bound.ticks() and not each.bound.is_strict())
+  })
+}
+
+test "a difference, an intersection and a join have the right points" (
+  first_changes: List<Change>,
+  second_changes: List<Change>,
+) {
+  first = zone_after(first_changes)
+  second = zone_after(second_changes)
+  var common = copy first, joined = copy first
+  overlaps = common.intersect(second)
+  joined.join(second)
+  expect joined.includes(first) and joined.includes(second)
+  pieces = first.without(second)
+  for n in 0..6 * 6 * 6 {
+    values = [0] + [n % 6, n / 6 % 6, n / 36].map(at => [0, 1, 4, 6, 8, 13][at])
+    (is_in_first, is_in_second) = (first.has_values(values), second.has_values(values))
+    expect (overlaps and common.has_values(values)) == (is_in_first and is_in_second)
+    expect pieces.count(piece => piece.has_values(values)) == Int(is_in_first and not is_in_second)
   }
 }
