@@ -2,6 +2,7 @@
 import ./budget { Budget, OutOfBudget }
 import ./model { Goal, Model, Rule }
 import ./network { Network }
+import ./progress
 import ./replay { Run, TimedStep, Trace }
 import ./schedule { Leg }
 import ./search { Stage }
@@ -27,10 +28,16 @@ pub fn check_limit(model: Model, rule: Rule, soundness: Verdict, budget_size: Si
 fn check(model: Model, goal: Goal, budget_size: Size) -> Verdict {
   network = Network(model, goal)
   var budget = Budget(budget_size)
-  outcome = search.explore(network, edit budget) catch OutOfBudget {} { return :out_of_budget }
-  match outcome {
-    :found(path) => :broken(trace_of(network, path))
-    :exhausted(_) => :proved
+  path = find_counterexample(network, edit budget) catch OutOfBudget {} { return :out_of_budget }
+  if path is some(stages) { :broken(trace_of(network, stages)) } else { :proved }
+}
+
+fn find_counterexample(network: Network, edit budget: Budget) -> List<Stage>? {
+  match search.explore(network, edit budget) {
+    :found(path) => path
+    :exhausted(places) if network.goal is :soundness =>
+      progress.find_stop(places, network.stopwatch(), edit budget)
+    :exhausted(_) => none
   }
 }
 

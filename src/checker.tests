@@ -89,6 +89,24 @@ test "a step into a state whose time is up is a fault in the model" {
     == wanted
 }
 
+fn soundness_with(body: Str) -> Text { soundness_of("machine M \{ clock t, u {body} }") }
+
+test "time stops if a machine has to leave and can't" {
+  expect soundness_with("state a while t <= 2s") == "2s"
+  expect soundness_with("state a while t <= 2s state b a -> b when t >= 2s") == "proved"
+  expect soundness_with("state a while t <= 2s state b a -> b when t > 2s") == "2s"
+  expect soundness_with("state a while t < 2s state b a -> b when t >= 2s") == "1.999999s"
+  expect soundness_with("state a while t <= 2s state b a -> b when t < 1s") == "2s"
+}
+
+test "time stops if a machine can only go round in circles" {
+  expect soundness_with("state a while t <= 2s a -> a when t == 2s") == "2s"
+  expect soundness_with("state a while t <= 2s a -> a when t == 2s reset t") == "proved"
+  expect soundness_with("state a while t <= 0s a -> a reset t") == "0s"
+  expect soundness_with("state a while t < 1us a -> a reset t") == "proved"
+  expect soundness_with("state a while t < 1us a -> a when u > 0s reset u") == "0s"
+}
+
 test "guards see the values from before a step, and the sender's updates come first" {
   expect verdict_on("""
     signal go
@@ -147,8 +165,11 @@ fn compare_with_regions(seed: Int) -> List<Text> {
   text = random_models.model_text(seed)
   parsed = parser.parse(text)
   is_faulty = regions.has_faulty_step(parsed)
-  var outcomes: List<Text> = ["faulty {is_faulty}"]
-  expect_verdict(check_soundness(parsed, 100_000), is_faulty, "soundness of\n{text}")
+  stops = not is_faulty and regions.can_stop_time(parsed)
+  var outcomes: List<Text> = [if is_faulty { "faulty" } else if stops { "stops" } else { "sound" }]
+  soundness = check_soundness(parsed, 100_000)
+  expect_verdict(soundness, is_faulty or stops, "soundness of\n{text}")
+  expect stops == (soundness is :broken(trace) and trace.finding is :time_stops(_))
   for limit in parsed.limits {
     is_broken = regions.is_broken(parsed, limit.rule)
     expect_verdict(
@@ -169,7 +190,10 @@ fn expect_verdict(verdict: Verdict, is_broken: Bool, subject: Str) {
   }
 }
 
-test "verdicts match the plain checker's" (seed: Int) { _ = compare_with_regions(seed) }
+test "verdicts match the plain checker's" (seed: Int) {
+  set_time_limit(120s)
+  _ = compare_with_regions(seed)
+}
 
 test "so do those on a fixed set of models, which has plenty of each outcome" {
   set_time_limit(120s)
@@ -178,5 +202,5 @@ test "so do those on a fixed set of models, which has plenty of each outcome" {
     for outcome in compare_with_regions(seed) { counts.increment(outcome) }
   }
 
-  expect counts.size == 8 and counts.values().all(count => count >= 10)
+  expect counts.size == 9 and counts.values().all(count => count >= 10)
 }

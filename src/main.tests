@@ -90,6 +90,32 @@ test "a faulty model gets a trace, and no proofs" with scenarios {
   })
 }
 
+test "a model that stops time doesn't get its deadline proved" with scenarios {
+  text = """
+    machine Valve \{
+      clock t
+      state closing while t <= 1s
+      state shut
+      closing -> shut when t > 1s
+    }
+    limit shuts: after Valve.closing expect Valve.shut within 2s
+    """
+  stdout = """
+    FAULT in the model
+      delay  time  step
+      +1s    1s    (time passes)
+      Time stops here: the 'while' of Valve.closing is running out, and no steps let time go on.
+      States: Valve.closing
+      Clocks: Valve.t = 1s
+
+    UNDECIDED: shuts (no run breaks it, but the model isn't known to be sound)
+
+    """
+  with_model(text, () => {
+    expect run_command("model") == CommandResult { exit_code: 1, stdout }
+  })
+}
+
 test "a variable that leaves its range is a fault" with scenarios {
   stdout = """
     FAULT in the model

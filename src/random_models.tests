@@ -3,11 +3,12 @@ import random
 
 pub const longest_time = 3
 
-type Writer { rng: random.Rng, machines: Int }
+// `bounded` has the clock that each state of the machine in hand bounds, if it bounds one.
+type Writer { rng: random.Rng, machines: Int, bounded: Map<Text, Text> = Map() }
 
 pub fn model_text(seed: Int) -> Text {
   var rng = random.new(seed)
-  machines = 1 + rng.below(3)
+  machines = [1, 1, 1, 2, 2, 2, 2, 3][rng.below(8)]
   var writer = Writer { rng, machines }, text = "signal p, q\nvar n: 0..2 = 0\n"
   for machine in 0..machines { text += writer.machine(machine) }
   text += "limit forbids: never {writer.state()} and {writer.condition("")}\n"
@@ -29,29 +30,33 @@ fn Writer.own_clock(edit self) -> Text {
 
 fn Writer.machine(edit self, number: Int) -> Text {
   var text = "machine M{number} \{\n  clock {if @machines == 1 { "t, u" } else { "t" }}\n"
+  @bounded.clear()
   for state in ["a", "b", "c"] {
+    clock = @own_clock()
     stay = match @rng.below(5) {
-      0 | 1 => " while {@own_clock()} <= {@time(0)}"
-      2 => " while {@own_clock()} < {@time(1)}"
+      0 | 1 => " while {clock} <= {@time(0)}"
+      2 => " while {clock} < {@time(1)}"
       else => ""
     }
 
+    if not stay.is_empty() { @bounded[state] = clock }
     text += "  state {state}{stay}\n"
   }
 
   // Most machines can go round their states unasked, or time would nearly always stop.
   for (from, to) in [("a", "b"), ("b", "c"), ("c", "a")] {
-    text += "  {from} -> {to}{@clauses(number, is_main: true)}\n"
+    text += "  {from} -> {to}{@clauses(number, to, is_main: true)}\n"
   }
 
   for _ in 0..@rng.below(4) {
-    text += "  {@pick(["a", "b", "c"])} -> {@pick(["a", "b", "c"])}{@clauses(number, is_main: false)}\n"
+    to = @pick(["a", "b", "c"])
+    text += "  {@pick(["a", "b", "c"])} -> {to}{@clauses(number, to, is_main: false)}\n"
   }
 
   text + "}\n"
 }
 
-fn Writer.clauses(edit self, number: Int, is_main: Bool) -> Text {
+fn Writer.clauses(edit self, number: Int, to: Str, is_main: Bool) -> Text {
   var text = if is_main {
     @pick(["", "", " send p", " send q"])
   } else {
@@ -66,7 +71,12 @@ fn Writer.clauses(edit self, number: Int, is_main: Bool) -> Text {
     }
   }
 
-  if @rng.chance(0.8) { text += " reset {@own_clock()}" }
+  if @bounded.get(to) is some(clock) {
+    if @rng.chance(0.9) { text += " reset {clock}" }
+  } else if @rng.chance(0.4) {
+    text += " reset {@own_clock()}"
+  }
+
   if @rng.chance(0.2) {
     text += " set n = {@pick(["0", "1", "2 - n", "2 - n", "n + 1"])}"
   }

@@ -31,15 +31,46 @@ pub fn has_faulty_step(model: Model) -> Bool {
   })
 }
 
-fn reachable(model: Model, rule: Rule?) -> Set<Region> {
-  start = Region {
+// This lets the checker's clock tick for ever, and works back from the regions where it does.
+pub fn can_stop_time(model: Model) -> Bool {
+  ticker = model.clocks.size
+  var start = first_region(model)
+  start.clocks[ticker] = Reading {}
+  var sources = Map.of_pairs([(start, List<Region>())])
+  var pending: List<Region> = [start], ticking = List<Region>()
+  while pending.pop() is some(region) {
+    var successors = region.steps(model).filter_map(step => region.after(model, step))
+    var later = region.later()
+    if later.may_stay(model) {
+      if later.clocks[ticker].whole == 1 { ticking.push(region) }
+      later.clocks[ticker].whole = 0
+      successors.push(later)
+    }
+
+    for next in successors {
+      if not sources.has(next) { pending.push(next) }
+      sources.get_or_insert(next, []).push(region)
+    }
+  }
+
+  while ticking.pop() is some(region) {
+    if sources.swap_remove(region) is some(earlier) { ticking.append(earlier) }
+  }
+
+  not sources.is_empty()
+}
+
+fn first_region(model: Model) -> Region {
+  Region {
     states: model.machines.map(_ => Size(0)),
     values: model.variables.map(variable => variable.initial),
     clocks: List.filled(model.clocks.size, Reading {}) + [too_long],
     is_timing: false,
   }
+}
 
-  var seen = Set<Region>(), pending = observed(rule, none, none, start)
+fn reachable(model: Model, rule: Rule?) -> Set<Region> {
+  var seen = Set<Region>(), pending = observed(rule, none, none, first_region(model))
   while pending.pop() is some(region) {
     if seen.has(region) { continue }
     seen.add(region)

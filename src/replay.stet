@@ -17,6 +17,7 @@ pub type Finding =
   | missed(Deadline, waited: i128)
   | late_arrival(machine: Size)
   | out_of_range(OutOfRange)
+  | time_stops(machine: Size)
 
 pub type Flaw = bad_delay | bad_step | nothing_wrong
 
@@ -46,7 +47,7 @@ pub fn confirm(model: Model, goal: Goal, take run: Run) -> Trace {
 }
 
 fn Player.finding(self, goal: Goal) -> Finding? {
-  :limit(rule) = goal else return @fault()
+  :limit(rule) = goal else return (@fault() else @standstill())
   if @fault() is not none { fail Flaw.bad_step }
   match rule {
     :forbid(condition) => if @holds(condition) { :forbidden } else { none }
@@ -72,6 +73,14 @@ fn Player.watch(edit self, goal: Goal, sent: Size?) {
   }
 
   if deadline.response is :condition(condition) and @holds(condition) { @unanswered.clear() }
+}
+
+// A machine that can't wait for another tick. It takes a search to show that no steps would free
+// it, so a replay confirms only this much of a claim that time stops.
+fn Player.standstill(self) -> Finding? {
+  var later = copy self
+  for edit clock in later.now.clocks { clock += @scale }
+  :time_stops(try later.overstayer())
 }
 
 // What's wrong with the model, if the last step showed anything.

@@ -36,6 +36,7 @@ fn finding_text(model: Model, trace: Trace) -> Text {
     }
     :late_arrival(machine) =>
       "The 'while' of {state_name(model, trace, machine)} is already false. Is a reset missing?"
+    :time_stops(machine) => "Time stops here: the 'while' of {state_name(model, trace, machine)} is running out, and no steps let time go on."
     :out_of_range(update) => {
       variable = model.variables[update.variable]
       "This would set {variable.name} to {update.value}, outside {variable.low}..{variable.high}."

@@ -41,6 +41,11 @@ pub fn Zone.intersect(edit self, other: Zone) -> Bool {
   true
 }
 
+pub fn Zone.overlaps(self, other: Zone) -> Bool {
+  var common = copy self
+  common.intersect(other)
+}
+
 // Becomes the smallest zone that includes both.
 pub fn Zone.join(edit self, other: Zone) {
   require @width == other.width
