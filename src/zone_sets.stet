@@ -1,9 +1,10 @@
 // A union of zones, none of which includes another.
 import ./budget { Budget }
+import ./zone_index { Query, ZoneIndex }
 import ./zones { Point, Zone }
 
 // Each zone keeps the slot that it was added at. A slot is emptied when a later zone includes it.
-pub type ZoneSet { pub readonly slots: List<Zone?> = [] }
+pub type ZoneSet { pub readonly slots: List<Zone?> = [], index: ZoneIndex = ZoneIndex() }
 
 pub fn ZoneSet.new() -> ZoneSet { ZoneSet {} }
 
@@ -17,13 +18,34 @@ pub fn ZoneSet.add(edit self, take zone: Zone) -> Bool {
     if (old self).has(point) or (old zone).has(point) { @has(point) }
   }
 
-  if @slots.any(slot => slot is some(kept) and kept.includes(zone)) { return false }
-  for edit slot in @slots {
-    if slot is some(kept) and zone.includes(kept) { slot = none }
+  if @last_match(@slots.size, :includes, zone) is not none { return false }
+  var end = @slots.size
+  while @last_match(end, :is_included, zone) is some(slot) {
+    @slots[slot] = none
+    end = slot
   }
 
   @slots.push(zone)
+  @index.note_last(@slots)
   true
+}
+
+// The last slot before `before` whose zone is related to this one as the query asks.
+fn ZoneSet.last_match(self, before: Size, query: Query, zone: Zone) -> Size? {
+  var end = before
+  while @index.last_candidate(end, query, zone) is some(slot) {
+    end = slot
+    kept = @slots[slot] else continue
+    matches = match query {
+      :includes => kept.includes(zone)
+      :is_included => zone.includes(kept)
+      :overlaps => kept.overlaps(zone)
+    }
+
+    if matches { return slot }
+  }
+
+  none
 }
 
 // The smallest zone that includes the set, unless that's empty.
@@ -39,23 +61,16 @@ pub fn ZoneSet.hull(self) -> Zone? {
 
 // Some points of the zone that aren't in the set, if there are any.
 pub fn ZoneSet.missing_part(self, take zone: Zone, edit budget: Budget) -> Zone? {
-  // Each piece comes with the first slot that's still to be taken away from it.
-  var pieces: List<(Zone, Size)> = [(zone, 0)]
-  while pieces.pop() is some((piece, first)) {
-    if @slots[first..].any(slot => slot is some(kept) and kept.includes(piece)) { continue }
-    (at, cover) = @first_overlap(piece, first) else return piece
+  // Each piece comes with the number of slots that are still to be taken away from it.
+  var pieces: List<(Zone, Size)> = [(zone, @slots.size)]
+  while pieces.pop() is some((piece, end)) {
+    if @last_match(end, :includes, piece) is not none { continue }
+    slot = @last_match(end, :overlaps, piece) else return piece
+    cover = @slots[slot] else panic("an empty slot matches nothing")
     for rest in take piece.without(cover) {
       budget.spend()
-      pieces.push((rest, at + 1))
+      pieces.push((rest, slot))
     }
-  }
-
-  none
-}
-
-fn ZoneSet.first_overlap(self, zone: Zone, first: Size) -> (Size, read Zone)? {
-  for at in first..@slots.size {
-    if @slots[at] is some(kept) and kept.overlaps(zone) { return (at, kept) }
   }
 
   none

@@ -28,8 +28,9 @@ pub fn Constraint.negated(self) -> Constraint {
   Constraint { left: @right, right: @left, bound: @bound.complement() }
 }
 
-// A zone is never empty, and each of its bounds is as tight as the others allow.
-pub type Zone { pub readonly width: Size, cells: List<Bound> }
+// A zone is never empty, and each of its bounds is as tight as the others allow. `cells` has a row
+// for each left clock.
+pub type Zone { pub readonly width: Size, pub readonly cells: List<Bound> }
   claim @cells.size == @width * @width
 
 spec fn Zone.cell(self, left: Int, right: Int) -> Bound {

@@ -1,0 +1,91 @@
+// Lets a search through a list of zones skip whole blocks of them.
+//
+// Zones that are found one after another tend to be alike. So each block of 8, 64, 512 and so on
+// has an envelope: the loosest and the tightest of each bound in it.
+import ./bounds { Bound, at_most }
+import ./zones { Zone }
+
+const fan_out = 8
+
+// How a zone in the list is to be related to a given one.
+pub type Query = includes | is_included | overlaps
+
+pub type ZoneIndex { levels: List<List<Envelope>> = [] }
+
+data Envelope { loosest: List<Bound>, tightest: List<Bound> }
+
+pub fn ZoneIndex.new() -> ZoneIndex { ZoneIndex {} }
+
+// Call this after each zone that's added to the end of the list.
+pub fn ZoneIndex.note_last(edit self, slots: [Zone?]) {
+  var level = 0, span = fan_out
+  while slots.size % span == 0 {
+    if level == @levels.size { @levels.push([]) }
+    @levels[level].push(envelope_of(slots[slots.size - span..]))
+    level += 1
+    span *= fan_out
+  }
+}
+
+fn envelope_of(slots: [Zone?]) -> Envelope {
+  some(some(last)) = slots.last() else panic("a block ends with the zone that was just added")
+  var envelope = Envelope { loosest: last.cells, tightest: last.cells }
+  for slot in slots {
+    zone = slot else continue
+    for at, bound in zone.cells {
+      if envelope.loosest[at].is_tighter_than(bound) { envelope.loosest[at] = bound }
+      if bound.is_tighter_than(envelope.tightest[at]) { envelope.tightest[at] = bound }
+    }
+  }
+
+  envelope
+}
+
+// The last slot before `before` that can't be ruled out.
+pub fn ZoneIndex.last_candidate(self, before: Size, query: Query, zone: Zone) -> Size? {
+  claim if result is some(slot) { slot < before }
+
+  var end = before
+  while end > 0 { end -= @skippable(end, query, zone) else return end - 1 }
+
+  none
+}
+
+// The size of the largest block that ends here and has no match, if there is one.
+fn ZoneIndex.skippable(self, end: Size, query: Query, zone: Zone) -> Size? {
+  var levels = 0, span: Size = 1
+  while end % (span * fan_out) == 0 {
+    levels += 1
+    span *= fan_out
+  }
+
+  for level in reverse 0..levels {
+    if not @levels[level][end / span - 1].may_match(query, zone) { return span }
+    span /= fan_out
+  }
+
+  none
+}
+
+fn Envelope.may_match(self, query: Query, zone: Zone) -> Bool {
+  match query {
+    :includes => is_nowhere_tighter(@loosest, zone.cells)
+    :is_included => is_nowhere_tighter(zone.cells, @tightest)
+    :overlaps => {
+      for at, bound in @loosest {
+        opposite = zone.at(at % zone.width, at / zone.width)
+        if bound.plus(opposite).is_tighter_than(at_most(0)) { return false }
+      }
+
+      true
+    }
+  }
+}
+
+fn is_nowhere_tighter(outer: [Bound], inner: [Bound]) -> Bool {
+  for at, bound in outer {
+    if bound.is_tighter_than(inner[at]) { return false }
+  }
+
+  true
+}
