@@ -59,6 +59,8 @@ pub fn Situation.cases(
   wanted: Bool,
   edit budget: Budget,
 ) -> List<Case> {
+  claim if succeeds { Budget.spend never failed }
+
   match condition {
     :in_state(machine, state) => always_if((@states[machine] == state) == wanted)
     :clock(test) => of_test(test, wanted)
@@ -77,6 +79,8 @@ fn Situation.combined(
   needs_all: Bool,
   edit budget: Budget,
 ) -> List<Case> {
+  claim if succeeds { Budget.spend never failed }
+
   var found = always_if(needs_all)
   for part in parts {
     more = @cases(part, wanted, edit budget)

@@ -26,6 +26,9 @@ pub fn check_limit(model: Model, rule: Rule, soundness: Verdict, budget_size: Si
 }
 
 fn check(model: Model, goal: Goal, budget_size: Size) -> Verdict {
+  claim if result is :proved { Budget.spend never failed }
+  claim if result is :proved { search.explore returned :exhausted(_) }
+
   network = Network(model, goal)
   var budget = Budget(budget_size)
   path = find_counterexample(network, edit budget) catch OutOfBudget {} { return :out_of_budget }

@@ -80,6 +80,8 @@ fn Network.stay_of(self, machine: Size, state: Size) -> Case {
 }
 
 pub fn Network.outlook(self, situation: Situation, edit budget: Budget) -> Outlook {
+  claim if succeeds { Budget.spend never failed }
+
   var outlook = Outlook {}
   for guard in take @breaches(situation, edit budget) {
     outlook.endings.push(Move { actions: [], guard })

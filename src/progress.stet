@@ -23,6 +23,8 @@ data Entrance { source: Size, move: read Move }
 
 // `places` are those of a finished search. Returns a path to where time stops, if it does.
 pub fn find_stop(places: [Place], stopwatch: Size, edit budget: Budget) -> List<Stage>? {
+  claim if succeeds { Budget.spend never failed }
+
   var progress = Progress {
     hulls: places.map(place => place.zones.hull()),
     lively: List.filled(places.size, ZoneSet()),
@@ -45,6 +47,8 @@ pub fn find_stop(places: [Place], stopwatch: Size, edit budget: Budget) -> List<
 }
 
 fn Progress.work_backward(edit self, places: [Place], stopwatch: Size, edit budget: Budget) {
+  claim if succeeds { Budget.spend never failed }
+
   has_ticked = Constraint { left: zero_clock, right: stopwatch, bound: at_most(-1) }
   var entrances = List.filled(places.size, List<Entrance>())
   for source, place in places {

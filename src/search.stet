@@ -3,8 +3,10 @@ import ./budget { Budget }
 import ./cases { Case, Situation }
 import ./network { Move, Network }
 import ./zone_sets { ZoneSet }
-import ./zones { Zone }
+import ./zones { Point, Zone, all_hold }
 import ./ceilings
+
+part search_proofs
 
 // A move, with the bounds that hold while the machines wait to take it.
 pub data Stage { stay: Case, move: Move }
@@ -19,6 +21,7 @@ pub data Place {
   survey: Survey? = none,  // This is left until a zone gets here.
   zones: ZoneSet = ZoneSet(),
   origins: List<Origin?> = [],  // One for each slot of `zones`. Only the start has none.
+  explored: Size = 0,           // How many of those slots have been explored.
 }
 
 pub data Survey { exits: List<Exit>, endings: List<Move> }
@@ -30,30 +33,120 @@ type Search {
   network: read Network,
   places: List<Place> = [],
   place_numbers: Map<Situation, Size> = Map(),
-  queue: Deque<Node> = Deque(),
+  queue: Deque<Size> = Deque(),  // Each place is here once for each slot that's still to explore.
 }
 
-pub fn explore(network: Network, edit budget: Budget) -> Outcome {
-  var search = Search { network }
-  start = search.place_number(network.start(edit budget))
-  search.arrive(start, zones.at_zero(network.width), none, edit budget)
-  while search.queue.pop_front() is some(node) {
-    zone = search.places[node.place].zones.slots[node.slot] else continue
-    survey = search.survey(node.place, edit budget)
-    if survey.endings.first_where(ending => zone.meets_all(ending.guard)) is some(ending) {
-      return :found(path_to(search.places, node, ending))
+// The places hold every point that waiting leads to, from this one in this place.
+pub spec fn has_arrived(places: [Place], number: Int, point: Point) -> Bool {
+  opaque
+  0 <= number < places.size and every later: Point {
+    if later.is_after(point) and all_hold(places[number].stay, later) {
+      places[number].zones.has(later)
     }
+  }
+}
 
-    for at, exit in survey.exits {
-      next = after_move(zone, exit.move) else continue
-      search.arrive(exit.target, next, Origin { parent: node, exit: at }, edit budget)
+// The point is no ending, and the places hold all that any move from it leads to.
+pub spec fn is_followed(places: [Place], number: Int, point: Point) -> Bool {
+  opaque
+  0 <= number < places.size
+    and places[number].survey is some(survey)
+    and (every ending in survey.endings { not all_hold(ending.guard, point) })
+    and every exit in survey.exits { is_taken(places, exit, point) }
+}
+
+pub spec fn is_taken(places: [Place], exit: Exit, point: Point) -> Bool {
+  if all_hold(exit.move.guard, point) {
+    has_arrived(places, exit.target, point.with_resets(exit.move.resets))
+  } else {
+    true
+  }
+}
+
+pub spec fn is_start(point: Point, width: Int) -> Bool {
+  point.scale > 0 and point.moments.size == width and point.moments.all(moment => moment == 0)
+}
+
+// Together, the claims say that an exhausted search holds every point that any run of moves and
+// delays can reach, and that none of them is an ending.
+pub fn explore(network: Network, edit budget: Budget) -> Outcome {
+  claim if succeeds and result is :exhausted(places) {
+    every point: Point {
+      if is_start(point, network.width) { has_arrived(places, 0, point) }
     }
   }
 
+  claim if succeeds and result is :exhausted(places) {
+    every number in 0..places.size, point: Point {
+      if places[number].zones.has(point) { is_followed(places, number, point) }
+    }
+  }
+
+  var search = Search { network }
+  start = search.place_number(network.start(edit budget))
+  prove start == 0
+  search.arrive(start, zones.at_zero(network.width), none, edit budget)
+  prove is_settled(search.places) by { unfold is_settled(search.places) }
+  while search.queue.first() is some(number) {
+    invariant search.is_queue_right(), is_settled(search.places)
+    invariant every point: Point {
+      if is_start(point, network.width) { has_arrived(search.places, 0, point) }
+    }
+
+    spec before = search.places
+    node = Node { place: number, slot: search.places[number].explored }
+    if search.follow(node, edit budget) is some(ending) {
+      return :found(path_to(search.places, node, ending))
+    }
+
+    proof stays_settled(before, search.places)
+    spec followed = search.places
+    _ = search.queue.pop_front()
+    search.places[number].explored += 1
+    proof settles_one_more(followed, search.places, number)
+  }
+
+  proof all_followed(search.places)
   :exhausted(search.places)
 }
 
+// Takes every move from a node's zone, unless it can end a counterexample, which it then returns.
+fn Search.follow(edit self, node: Node, edit budget: Budget) -> Move? {
+  claim if succeeds { @continues(old self) }
+  claim if succeeds and result is none { is_slot_followed(@places, node.place, node.slot) }
+
+  zone = @places[node.place].zones.slots[node.slot] else return none
+  survey = @survey(node.place, edit budget)
+  if survey.endings.first_where(ending => zone.meets_all(ending.guard)) is some(ending) {
+    return ending
+  }
+
+  spec surveyed = self
+  for at, exit in survey.exits {
+    invariant @continues(surveyed)
+    invariant every k in 0..at, point: Point {
+      if zone.has(point) { is_taken(@places, survey.exits[k], point) }
+    }
+
+    next = after_move(zone, exit.move) else continue
+    spec before = self
+    @arrive(exit.target, next, Origin { parent: node, exit: at }, edit budget)
+    proof continues_twice(surveyed, before, self)
+    proof keeps_arrivals(before.places, @places)
+  }
+
+  proof continues_twice(old self, surveyed, self)
+  prove every point: Point {
+    if zone.has(point) { is_followed(@places, node.place, point) }
+  }
+
+  none
+}
+
 fn Search.place_number(edit self, take situation: Situation) -> Size {
+  claim @continues(old self)
+  claim if (old @place_numbers).is_empty() { result == (old @places).size }
+
   if @place_numbers.get(situation) is some(known) { return known }
   @place_numbers[situation] = @places.size
   stay = @network.stay(situation)
@@ -63,11 +156,19 @@ fn Search.place_number(edit self, take situation: Situation) -> Size {
 }
 
 fn Search.survey(edit self, place: Size, edit budget: Budget) -> Survey {
+  claim if succeeds {
+    @continues(old self) and place < @places.size and @places[place].survey == result
+  }
+
   if @places[place].survey is some(known) { return known }
   outlook = @network.outlook(@places[place].situation, edit budget)
   var exits = List<Exit>()
   for (move, situation) in take outlook.moves {
+    invariant @continues(old self)
+
+    spec before = self
     exits.push(Exit { move, target: @place_number(situation) })
+    proof continues_twice(old self, before, self)
   }
 
   survey = Survey { exits, endings: outlook.endings }
@@ -76,23 +177,45 @@ fn Search.survey(edit self, place: Size, edit budget: Budget) -> Survey {
 }
 
 fn after_move(zone: Zone, move: Move) -> Zone? {
+  claim every point: Point {
+    if zone.has(point) and all_hold(move.guard, point) {
+      result is some(next) and next.has(point.with_resets(move.resets))
+    }
+  }
+
   if not move.guard.all(constraint => zone.can_meet(constraint)) { return none }
   var next = copy zone
   if not next.constrain_all(move.guard) { return none }
-  for clock in move.resets { next.reset(clock) }
+  for at, clock in move.resets {
+    invariant every point: Point {
+      if zone.has(point) and all_hold(move.guard, point) {
+        next.has(point.with_resets(move.resets[..at]))
+      }
+    }
+
+    next.reset(clock)
+  }
+
   next
 }
 
 // Lets time pass in the place, and queues the zone if it has anything new.
 fn Search.arrive(edit self, number: Size, take zone: Zone, origin: Origin?, edit budget: Budget) {
+  claim if succeeds { @continues(old self) }
+  claim if succeeds {
+    every point: Point {
+      if (old zone).has(point) { has_arrived(@places, number, point) }
+    }
+  }
+
   edit place = @places[number]
   zone.let_time_pass()
   if not zone.constrain_all(place.stay) { return }
   zone.widen(place.ceilings)
   if not place.zones.add(zone) { return }
   budget.spend()
-  @queue.push_back(Node { place: number, slot: place.origins.size })
   place.origins.push(origin)
+  @queue.push_back(number)
 }
 
 // The moves that led from the start to this node, and then the ending.

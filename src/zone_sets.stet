@@ -12,15 +12,34 @@ pub spec fn ZoneSet.has(self, point: Point) -> Bool {
   any slot in @slots { slot is some(zone) and zone.has(point) }
 }
 
+// What adding zones does: no point is lost, and no slot gets another zone.
+pub spec fn ZoneSet.follows(self, earlier: ZoneSet) -> Bool {
+  @slots.size >= earlier.slots.size
+    and (every at, slot in earlier.slots { @slots[at] is none or @slots[at] == slot })
+    and every point: Point {
+      if earlier.has(point) { @has(point) }
+    }
+}
+
 // Adds the zone in a new slot, unless one that's there includes it. Returns whether it did.
 pub fn ZoneSet.add(edit self, take zone: Zone) -> Bool {
   claim every point: Point {
-    if (old self).has(point) or (old zone).has(point) { @has(point) }
+    if (old zone).has(point) { @has(point) }
   }
+
+  claim @slots.size == (old @slots).size + Int(result), @follows(old self)
 
   if @last_match(@slots.size, :includes, zone) is not none { return false }
   var end = @slots.size
   while @last_match(end, :is_included, zone) is some(slot) {
+    invariant @slots.size == (old @slots).size
+    invariant every at, was in old @slots {
+      @slots[at] == was
+        or (@slots[at] is none and was is some(gone) and every point: Point {
+          if gone.has(point) { zone.has(point) }
+        })
+    }
+
     @slots[slot] = none
     end = slot
   }
@@ -61,6 +80,8 @@ pub fn ZoneSet.hull(self) -> Zone? {
 
 // Some points of the zone that aren't in the set, if there are any.
 pub fn ZoneSet.missing_part(self, take zone: Zone, edit budget: Budget) -> Zone? {
+  claim if succeeds { Budget.spend never failed }
+
   // Each piece comes with the number of slots that are still to be taken away from it.
   var pieces: List<(Zone, Size)> = [(zone, @slots.size)]
   while pieces.pop() is some((piece, end)) {

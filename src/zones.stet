@@ -22,6 +22,10 @@ pub spec fn Constraint.holds_at(self, point: Point) -> Bool {
   @bound.allows(point.gap(@left, @right))
 }
 
+pub spec fn all_hold(constraints: [Constraint], point: Point) -> Bool {
+  every each in constraints { each.holds_at(point) }
+}
+
 pub fn Constraint.negated(self) -> Constraint {
   claim every point: Point { result.holds_at(point) != @holds_at(point) }
 
@@ -147,15 +151,13 @@ pub fn Zone.constrain(edit self, constraint: Constraint) -> Bool {
 pub fn Zone.constrain_all(edit self, constraints: [Constraint]) -> Bool {
   claim @width == old @width
   claim every point: Point {
-    (result and @has(point))
-      == ((old self).has(point) and every each in constraints { each.holds_at(point) })
+    (result and @has(point)) == ((old self).has(point) and all_hold(constraints, point))
   }
 
   for at, constraint in constraints {
     invariant @width == old @width
     invariant every point: Point {
-      @has(point)
-        == ((old self).has(point) and every each in constraints[..at] { each.holds_at(point) })
+      @has(point) == ((old self).has(point) and all_hold(constraints[..at], point))
     }
 
     if not @constrain(constraint) { return false }
@@ -167,7 +169,7 @@ pub fn Zone.constrain_all(edit self, constraints: [Constraint]) -> Bool {
 // Whether any point of the zone meets all the constraints.
 pub fn Zone.meets_all(self, constraints: [Constraint]) -> Bool {
   claim every point: Point {
-    if @has(point) and every each in constraints { each.holds_at(point) } { result }
+    if @has(point) and all_hold(constraints, point) { result }
   }
 
   var narrowed = copy self
@@ -202,6 +204,11 @@ pub spec fn Point.is_after(self, earlier: Point) -> Bool {
 pub spec fn Point.with_reset(self, clock: Int) -> Point {
   if not 0 <= clock < @moments.size { return self }
   Point { moments: @moments.with_item_at(clock, @moments[0]), scale: @scale }
+}
+
+pub spec fn Point.with_resets(self, clocks: [Size]) -> Point {
+  last = clocks.last() else return self
+  @with_resets(clocks[..clocks.size - 1]).with_reset(last)
 }
 
 pub fn Zone.reset(edit self, clock: Size) {
