@@ -186,15 +186,7 @@ fn after_move(zone: Zone, move: Move) -> Zone? {
   if not move.guard.all(constraint => zone.can_meet(constraint)) { return none }
   var next = copy zone
   if not next.constrain_all(move.guard) { return none }
-  for at, clock in move.resets {
-    invariant every point: Point {
-      if zone.has(point) and all_hold(move.guard, point) {
-        next.has(point.with_resets(move.resets[..at]))
-      }
-    }
-
-    next.reset(clock)
-  }
+  for clock in move.resets { next.reset(clock) }
 
   next
 }

@@ -64,7 +64,6 @@ proof fn stays_settled(earlier: [Place], later: [Place]) {
     if has_arrived(earlier, 0, point) { has_arrived(later, 0, point) }
   }
 
-  keeps_arrivals(earlier, later)
   prove every number in 0..earlier.size, point: Point {
     if is_followed(earlier, number, point) { is_followed(later, number, point) }
   }
@@ -83,10 +82,6 @@ proof fn settles_one_more(earlier: [Place], later: [Place], number: Int) {
   claim is_settled(later)
   claim every point: Point {
     if has_arrived(earlier, 0, point) { has_arrived(later, 0, point) }
-  }
-
-  prove every at in 0..earlier.size, point: Point {
-    if has_arrived(earlier, at, point) { has_arrived(later, at, point) }
   }
 
   prove every at in 0..earlier.size, point: Point {

@@ -32,14 +32,6 @@ pub fn ZoneSet.add(edit self, take zone: Zone) -> Bool {
   if @last_match(@slots.size, :includes, zone) is not none { return false }
   var end = @slots.size
   while @last_match(end, :is_included, zone) is some(slot) {
-    invariant @slots.size == (old @slots).size
-    invariant every at, was in old @slots {
-      @slots[at] == was
-        or (@slots[at] is none and was is some(gone) and every point: Point {
-          if gone.has(point) { zone.has(point) }
-        })
-    }
-
     @slots[slot] = none
     end = slot
   }

@@ -93,16 +93,8 @@ fn Zone.tighten_through(edit self, middle: Size) {
   claim every point: Point { @has(point) == (old self).has(point) }
 
   for left in 0..@width {
-    invariant @width == old @width
-    invariant every point: Point { @has(point) == (old self).has(point) }
-
     if left == middle or @at(left, middle).is_unbounded() { continue }
-    for right in 0..@width {
-      invariant @width == old @width
-      invariant every point: Point { @has(point) == (old self).has(point) }
-
-      @tighten(left, right, @by_way_of(left, middle, right))
-    }
+    for right in 0..@width { @tighten(left, right, @by_way_of(left, middle, right)) }
   }
 }
 
@@ -155,7 +147,6 @@ pub fn Zone.constrain_all(edit self, constraints: [Constraint]) -> Bool {
   }
 
   for at, constraint in constraints {
-    invariant @width == old @width
     invariant every point: Point {
       @has(point) == ((old self).has(point) and all_hold(constraints[..at], point))
     }
@@ -184,7 +175,6 @@ pub fn Zone.let_time_pass(edit self) {
   }
 
   for clock in 1..@width {
-    invariant @width == old @width
     invariant every i in 0..@width, j in 0..@width {
       @cell(i, j) == if j == 0 and 1 <= i < clock { unbounded } else { (old self).cell(i, j) }
     }
@@ -219,7 +209,6 @@ pub fn Zone.reset(edit self, clock: Size) {
   }
 
   for other in 0..@width {
-    invariant @width == old @width
     invariant every i in 0..@width, j in 0..@width {
       @cell(i, j)
         == if i == clock and j != clock and j < other {
@@ -264,24 +253,10 @@ pub fn Zone.widen(edit self, ceilings: [Int?]) {
   }
 
   var has_changed = false
-  for clock in 1..@width {
-    invariant @width == old @width
-    invariant every point: Point {
-      if (old self).has(point) { @has(point) }
-    }
-
-    has_changed |= @widen_clock(clock, ceilings[clock])
-  }
+  for clock in 1..@width { has_changed |= @widen_clock(clock, ceilings[clock]) }
 
   if not has_changed { return }
-  for middle in 0..@width {
-    invariant @width == old @width
-    invariant every point: Point {
-      if (old self).has(point) { @has(point) }
-    }
-
-    @tighten_through(middle)
-  }
+  for middle in 0..@width { @tighten_through(middle) }
 }
 
 // Returns whether it changed any bound.
@@ -296,11 +271,6 @@ fn Zone.widen_clock(edit self, clock: Size, ceiling: Int?) -> Bool {
   is_past_ceiling = not floor.is_tighter_than(@at(zero_clock, clock))
   var has_changed = false
   for other in 0..@width {
-    invariant @width == old @width
-    invariant every point: Point {
-      if (old self).has(point) { @has(point) }
-    }
-
     if other == clock { continue }
     if is_past_ceiling {
       has_changed |= @loosen(other, clock, if other == zero_clock { floor } else { unbounded })
