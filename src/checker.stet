@@ -8,7 +8,7 @@ import ./schedule { Leg }
 import ./search { Stage }
 
 pub type Verdict =
-  | proved
+  | proved(is_idle: Bool)  // An idle limit is a deadline that never starts to run.
   | broken(Trace)
   | out_of_budget
   | unfounded  // No run breaks the limit, but the model wasn't shown to be sound.
@@ -19,28 +19,35 @@ pub fn check_soundness(model: Model, budget_size: Size) -> Verdict {
 
 // `soundness` is the verdict on the model itself. A counterexample stands whatever that is.
 pub fn check_limit(model: Model, rule: Rule, soundness: Verdict, budget_size: Size) -> Verdict {
-  claim if result is :proved { soundness is :proved }
+  claim if result is :proved(_) { soundness is :proved(_) }
 
   verdict = check(model, :limit(rule), budget_size)
-  if verdict is :proved and soundness is not :proved { :unfounded } else { verdict }
+  if verdict is :proved(_) and soundness is not :proved(_) { :unfounded } else { verdict }
 }
 
 fn check(model: Model, goal: Goal, budget_size: Size) -> Verdict {
-  claim if result is :proved { Budget.spend never failed }
-  claim if result is :proved { search.explore returned :exhausted(_) }
+  claim if result is :proved(_) { Budget.spend never failed }
+  claim if result is :proved(_) { search.explore returned :exhausted(_) }
 
   network = Network(model, goal)
   var budget = Budget(budget_size)
-  path = find_counterexample(network, edit budget) catch OutOfBudget {} { return :out_of_budget }
-  if path is some(stages) { :broken(trace_of(network, stages)) } else { :proved }
+  decide(network, edit budget) catch OutOfBudget {} { :out_of_budget }
 }
 
-fn find_counterexample(network: Network, edit budget: Budget) -> List<Stage>? {
-  match search.explore(network, edit budget) {
-    :found(path) => path
-    :exhausted(places) if network.goal is :soundness =>
-      progress.find_stop(places, network.stopwatch(), edit budget)
-    :exhausted(_) => none
+fn decide(network: Network, edit budget: Budget) -> Verdict {
+  places = match search.explore(network, edit budget) {
+    :found(path) => return :broken(trace_of(network, path))
+    :exhausted(all) => all
+  }
+
+  match network.goal {
+    :soundness => {
+      path = progress.find_stop(places, network.stopwatch(), edit budget) else return :proved(false)
+      :broken(trace_of(network, path))
+    }
+    :limit(:forbid(_)) => :proved(false)
+    :limit(:deadline(_)) =>
+      :proved(not places.any(place => place.situation.is_waiting and place.explored > 0))
   }
 }
 

@@ -6,7 +6,7 @@ import ./times
 // A counterexample is given by its delays.
 fn Verdict.summary(self) -> Text {
   match self {
-    :proved => "proved"
+    :proved(_) => "proved"
     :unfounded => "unfounded"
     :out_of_budget => "out of budget"
     :broken(trace) =>
@@ -17,7 +17,7 @@ fn Verdict.summary(self) -> Text {
 // The verdict on the first limit, as if the model were sound.
 fn verdict_on(text: Str, budget_size: Size = 100_000) -> Text {
   parsed = parser.parse(text)
-  check_limit(parsed, parsed.limits[0].rule, :proved, budget_size).summary()
+  check_limit(parsed, parsed.limits[0].rule, :proved(false), budget_size).summary()
 }
 
 fn soundness_of(text: Str) -> Text { check_soundness(parser.parse(text), 100_000).summary() }
@@ -173,7 +173,7 @@ fn compare_with_regions(seed: Int) -> List<Text> {
   for limit in parsed.limits {
     is_broken = regions.is_broken(parsed, limit.rule)
     expect_verdict(
-      check_limit(parsed, limit.rule, :proved, 100_000),
+      check_limit(parsed, limit.rule, :proved(false), 100_000),
       is_broken,
       "{limit.name} of\n{text}",
     )
@@ -184,7 +184,7 @@ fn compare_with_regions(seed: Int) -> List<Text> {
 }
 
 fn expect_verdict(verdict: Verdict, is_broken: Bool, subject: Str) {
-  agrees = if is_broken { verdict is :broken(_) } else { verdict is :proved }
+  agrees = if is_broken { verdict is :broken(_) } else { verdict is :proved(_) }
   if not agrees {
     panic("the plain checker disagrees with '{verdict.summary()}' for {subject}")
   }

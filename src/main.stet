@@ -34,11 +34,11 @@ table Standing | exit_code: u8 {
 }
 
 fn Standing.with_verdict(self, verdict: Verdict) -> Standing {
-  claim (result is :proved) == (self is :proved and verdict is :proved)
+  claim (result is :proved) == (self is :proved and verdict is :proved(_))
   claim (result is :broken) == (self is :broken or verdict is :broken(_))
 
   match verdict {
-    :proved => self
+    :proved(_) => self
     :broken(_) => :broken
     :out_of_budget | :unfounded => if self is :broken { :broken } else { :undecided }
   }

@@ -116,6 +116,21 @@ test "a model that stops time doesn't get its deadline proved" with scenarios {
   })
 }
 
+test "a deadline that never runs is pointed out" with scenarios {
+  text = """
+    machine M \{ clock t state a while t <= 1s state b state c a -> b a -> c when t > 1s }
+    limit runs: after M.a expect M.b within 1s
+    limit idle: after M.c expect M.b within 1s
+    """
+  stdout = """
+    the model is sound
+    proved: runs
+    proved: idle (but its trigger never comes, or is always answered already)
+
+    """
+  with_model(text, () => { expect run_command("model") == CommandResult { stdout } })
+}
+
 test "a variable that leaves its range is a fault" with scenarios {
   stdout = """
     FAULT in the model

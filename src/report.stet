@@ -7,7 +7,7 @@ import ./times { seconds_text }
 
 pub fn soundness_text(model: Model, verdict: Verdict) -> Text {
   match verdict {
-    :proved => "the model is sound\n"
+    :proved(_) => "the model is sound\n"
     :broken(trace) => "FAULT in the model\n{trace_text(model, trace)}"
     :out_of_budget | :unfounded => verdict_text(model, "whether the model is sound", verdict)
   }
@@ -15,7 +15,8 @@ pub fn soundness_text(model: Model, verdict: Verdict) -> Text {
 
 pub fn verdict_text(model: Model, name: Str, verdict: Verdict) -> Text {
   match verdict {
-    :proved => "proved: {name}\n"
+    :proved(false) => "proved: {name}\n"
+    :proved(true) => "proved: {name} (but its trigger never comes, or is always answered already)\n"
     :broken(trace) => "BROKEN: {name}\n{trace_text(model, trace)}"
     :out_of_budget => "UNDECIDED: {name} (the budget ran out, so try a larger --budget)\n"
     :unfounded => "UNDECIDED: {name} (no run breaks it, but the model isn't known to be sound)\n"
