@@ -50,6 +50,25 @@ test "each limit is proved or given a trace" with scenarios {
   })
 }
 
+const robot: [u8] = embed "../examples/robot.ontime"
+
+test "the example robot keeps every limit but the last" with scenarios {
+  with_model(robot.utf8_lossy(), () => {
+    result = run_command("model")
+    expect result.exit_code == 1
+    expect result.stdout.lines().filter(line => not line.starts_with(" ")) == [
+      "the model is sound",
+      "proved: vacuum_stops",
+      "proved: no_pull_under_vacuum",
+      "proved: gate_waits_for_arm",
+      "proved: cow_is_let_out",
+      "BROKEN: vacuum_stops_sooner",
+      "",
+    ]
+    expect result.stdout.contains("There has been no response for 2s, but one was due before 2s.")
+  })
+}
+
 test "one limit can be chosen" with scenarios {
   with_model(gate, () => {
     expect run_command("model --limit arm_is_not_under")

@@ -1,0 +1,72 @@
+#!/bin/sh
+# Runs the built program, $PROGRAM, on models that are large in different ways.
+set -e
+set -u
+
+# Checks the file `model`, and leaves what's printed in `out`.
+expect_exit() {
+  code=0
+  "$PROGRAM" model > out || code=$?
+  [ "$code" = "$1" ] || { echo "expected exit code $1, but got $code: $(head -5 out)"; exit 1; }
+}
+
+expect_text() {
+  grep -qF -- "$1" out || { echo "expected '$1', but the output ends: $(tail -6 out)"; exit 1; }
+}
+
+# Many zones: Fischer's protocol for six machines.
+{
+  echo 'var owner: 0..6 = 0 limit exclusive: never P1.inside and P2.inside'
+  for n in 1 2 3 4 5 6; do
+    echo "machine P$n {
+      clock t
+      state idle state asking while t <= 2s state waiting state inside
+      idle -> asking when owner == 0 reset t
+      asking -> waiting set owner = $n reset t
+      waiting -> asking when owner == 0 reset t
+      waiting -> inside when owner == $n and t > 2s
+      inside -> idle set owner = 0
+    }"
+  done
+} > model
+expect_exit 0
+expect_text 'proved: exclusive'
+
+# Many zones in one place, and a trace of 360,000 steps: a fast timer beside a slow one.
+cat > model <<'END'
+machine Poll { clock t state on while t <= 10ms on -> on when t == 10ms reset t }
+machine Wash { clock t state on while t <= 1h state done on -> done when t == 1h }
+limit endless: never Wash.done
+END
+expect_exit 1
+expect_text 'Wash.t = 3600s'
+
+# Fine delays: 100,000 of them, each above zero, inside one microsecond.
+cat > model <<'END'
+var n: 0..100000 = 0
+machine M {
+  clock t, u state on
+  on -> on when t > 0s and u < 1us and n < 100000 set n = n + 1 reset t
+}
+limit few: never n == 100000
+END
+expect_exit 1
+expect_text 'M.u = 0.0000001s'
+
+# The longest time and the widest range that a model may have.
+cat > model <<'END'
+var n: -9223372036854775808..9223372036854775807 = 9223372036854775807
+machine M { clock t state on on -> on when t > 1000h set n = n + n }
+END
+expect_exit 1
+expect_text '+3600000.001s'
+expect_text 'This would set n to 18446744073709551614'
+
+# No end in sight: the default budget stops the search, and nothing is proved.
+cat > model <<'END'
+var n: 0..1000000000 = 0
+machine M { state on on -> on when n < 1000000000 set n = n + 1 }
+limit far: never n == 1000000000
+END
+expect_exit 3
+expect_text 'UNDECIDED: far (the budget ran out'
