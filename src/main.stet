@@ -11,15 +11,13 @@ import ./report
 // Proves the timing limits of a model, or prints the steps and delays that break them.
 data Options {
   model: cli.File,
-  limit: List<Text>,               // check only this limit (may be repeated)
-  budget: BudgetSize = 2_000_000,  // how many zones and moves each check may keep
+  limit: List<Text>,         // check only this limit
+  budget: Size = 2_000_000,  // how many zones and moves each check may keep
 }
 
 Options is cli.Cli {
   model as "MODEL", limit as "--limit NAME", budget as "--budget N"
 }
-
-type BudgetSize = Size where it >= 1, "has to be at least 1"
 
 // Why the command couldn't do its job.
 data Trouble { message: Text }

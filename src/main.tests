@@ -85,7 +85,7 @@ test "running out of budget has its own word and exit code" with scenarios {
 
     """
   with_model(gate, () => {
-    expect run_command("model --limit arm_is_not_under --budget 3")
+    expect run_command("model --limit arm_is_not_under --budget {each(0, 3)}")
       == CommandResult { exit_code: 3, stdout }
   })
 }
@@ -173,7 +173,8 @@ test "a bad model or command line exits with 2" with scenarios {
     expect run_command("model") == CommandResult { exit_code: 2, stderr }
     expect run_command("x")
       == CommandResult { exit_code: 2, stderr: "ontime: x: no such file or folder\n" }
-    expect run_command("model --budget 0").exit_code == 2
+    expect run_command("model --budget -1").stderr.contains("--budget")
+    expect run_command("model --budget -1").exit_code == 2
     expect run_command("--help").stdout.contains("usage")
   })
 }

@@ -1,10 +1,10 @@
 // Explores a network's zones breadth first, until it finds an ending or has seen them all.
 import ./budget { Budget }
 import ./cases { Case, Situation }
+import ./ceilings
 import ./network { Move, Network }
 import ./zone_sets { ZoneSet }
 import ./zones { Point, Zone, all_hold }
-import ./ceilings
 
 part search_proofs
 
@@ -187,7 +187,6 @@ fn after_move(zone: Zone, move: Move) -> Zone? {
   var next = copy zone
   if not next.constrain_all(move.guard) { return none }
   for clock in move.resets { next.reset(clock) }
-
   next
 }
 
