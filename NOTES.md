@@ -20,3 +20,24 @@ SPEC.md is a brief, so these were decided without the owner.
 3. `<` is never taken for `<=`, nor `>` for `>=`.
 4. Running out of budget is never reported as a proof.
 5. A mistake in my model that stops time, or cuts a run short, never earns me a proof.
+
+## Other rules
+
+- Every `when` in a step sees the values from before it. Then the sender's `set`s are made in
+  order, and then the receivers', in the order of their machines.
+- If several of a machine's edges are ready for a signal, each is a possible run. A machine never
+  hears its own signal, and one edge can't both receive and send.
+- Steps at the same moment may come in any order, and a `never` applies between them too.
+- A condition is a trigger when it turns true, or is true at the start. A condition is a response
+  whenever it holds, even as the trigger comes. A signal answers only the triggers of earlier steps.
+- A signal is a trigger or a response when it's sent, whether or not anyone receives it.
+- A second trigger doesn't put off a deadline that's running, and one response answers both.
+- A deadline that never starts to run is proved, with a remark that says so.
+- Machines that can go no further, but may wait for ever, are no fault.
+- A limit's counterexample is printed even if the model has a fault, and uses no faulty step.
+- Only the first fault that's found is printed. Time stopping is looked for last.
+- A trace takes each step as early as it can in whole milliseconds, or in finer steps if it has to.
+- `while` takes only upper bounds, joined by `and`. `while t < 0s` and `before 0s` are refused.
+- Only its own machine can reset a clock. A `const` is a time, and is declared before any `const`
+  that's set to it. Other names may be used before they're declared.
+- A condition may be nested 1,000 deep.
