@@ -35,6 +35,8 @@ fn check(model: Model, goal: Goal, budget_size: Size) -> Verdict {
 }
 
 fn decide(network: Network, edit budget: Budget) -> Verdict {
+  claim if succeeds { Budget.spend never failed }
+
   places = match search.explore(network, edit budget) {
     :found(path) => return :broken(trace_of(network, path))
     :exhausted(all) => all

@@ -15,6 +15,8 @@ pub fn wait_after(
   after: Situation,
   edit budget: Budget,
 ) -> Wait {
+  claim if succeeds { Budget.spend never failed }
+
   if deadline.response is :condition(wanted) and holds(wanted, after, edit budget) { return :idle }
   is_answered = deadline.response is :signal(signal) and sent == signal
   if before is some(earlier) and earlier.is_waiting and not is_answered { return :continuing }

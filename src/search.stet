@@ -82,6 +82,8 @@ pub fn explore(network: Network, edit budget: Budget) -> Outcome {
     }
   }
 
+  claim if succeeds { Budget.spend never failed }
+
   var search = Search { network }
   start = search.place_number(network.start(edit budget))
   prove start == 0
