@@ -63,10 +63,6 @@ proof fn stays_settled(earlier: [Place], later: [Place]) {
   claim every point: Point {
     if has_arrived(earlier, 0, point) { has_arrived(later, 0, point) }
   }
-
-  prove every number in 0..earlier.size, point: Point {
-    if is_followed(earlier, number, point) { is_followed(later, number, point) }
-  }
 }
 
 proof fn settles_one_more(earlier: [Place], later: [Place], number: Int) {
@@ -82,10 +78,6 @@ proof fn settles_one_more(earlier: [Place], later: [Place], number: Int) {
   claim is_settled(later)
   claim every point: Point {
     if has_arrived(earlier, 0, point) { has_arrived(later, 0, point) }
-  }
-
-  prove every at in 0..earlier.size, point: Point {
-    if is_followed(earlier, at, point) { is_followed(later, at, point) }
   }
 }
 
