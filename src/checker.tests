@@ -118,6 +118,47 @@ test "guards see the values from before a step, and the sender's updates come fi
     == "proved"
 }
 
+test "each of a machine's edges that's ready for a signal is a possible run" {
+  edges = each("a -> ok receive go a -> bad receive go", "a -> bad receive go a -> ok receive go")
+  expect verdict_on("""
+    signal go
+    machine S \{ state a state b a -> b send go }
+    machine R \{ state a state ok state bad {edges} }
+    limit l: never R.bad
+    """)
+    == "0s 0s"
+}
+
+test "every bound of a 'while' counts" {
+  bounds = each("t <= 5s and u <= 2s", "u <= 2s and t <= 5s")
+  expect soundness_with("state a while {bounds} state b a -> b when t >= 3s") == "2s"
+  expect soundness_with("state a while {bounds} state b a -> b when t >= 2s") == "proved"
+  expect soundness_with("state a state b while {bounds} state c a -> b reset t b -> c") == "2.001s"
+}
+
+test "every clock of a 'reset' is reset" {
+  expect verdict_on("""
+    machine M \{
+      clock t, u
+      state a state b state c
+      a -> b when t >= 2s reset {each("t, u", "u, t")}
+      b -> c when u < 1s
+    }
+    limit l: never M.c
+    """)
+    == "2s 0s 0s"
+}
+
+test "every variable of a 'set' is set, and each sees those before it" {
+  expect verdict_on("""
+    var n: 0..9 = 1
+    var m: 0..9 = 0
+    machine M \{ state a state b a -> b set n = n + 1, m = n + n }
+    limit l: never n == 2 and m == 4
+    """)
+    == "0s 0s"
+}
+
 // The flow may end again and again, and the valve takes up to 2s from the first time.
 fn valve(stay: Str, limit: Str) -> Text {
   verdict_on("""
