@@ -1,3 +1,4 @@
+import ./model_text
 import ./parser
 import ./random_models
 import ./regions
@@ -202,25 +203,26 @@ test "a later trigger doesn't put a deadline off" {
 }
 
 // Compares every verdict on a random model with the plain checker's, and returns what they were.
+// That checker needs times of a few ticks, but stretching them all alike changes no verdict.
 fn compare_with_regions(seed: Int) -> List<Text> {
-  text = random_models.model_text(seed)
-  parsed = parser.parse(text)
-  is_faulty = regions.has_faulty_step(parsed)
-  stops = not is_faulty and regions.can_stop_time(parsed)
-  var outcomes: List<Text> = [if is_faulty { "faulty" } else if stops { "stops" } else { "sound" }]
-  soundness = check_soundness(parsed, 100_000)
-  expect_verdict(soundness, is_faulty or stops, "soundness of\n{text}")
-  expect stops == (soundness is :broken(trace) and trace.finding is :time_stops(_))
-  for limit in parsed.limits {
-    is_broken = regions.is_broken(parsed, limit.rule)
-    expect_verdict(
-      check_limit(parsed, limit.rule, :proved(false), 100_000),
-      is_broken,
-      "{limit.name} of\n{text}",
-    )
-    outcomes.push("{limit.name} {is_broken}")
+  plain = random_models.random_model(seed)
+  is_faulty = regions.has_faulty_step(plain)
+  stops = not is_faulty and regions.can_stop_time(plain)
+  are_broken = plain.limits.map(limit => regions.is_broken(plain, limit.rule))
+  for unit in random_models.units {
+    text = model_text.text_of(random_models.random_model(seed, unit))
+    parsed = parser.parse(text)
+    soundness = check_soundness(parsed, 100_000)
+    expect_verdict(soundness, is_faulty or stops, "soundness of\n{text}")
+    expect stops == (soundness is :broken(trace) and trace.finding is :time_stops(_))
+    for at, limit in parsed.limits {
+      verdict = check_limit(parsed, limit.rule, :proved(false), 100_000)
+      expect_verdict(verdict, are_broken[at], "{limit.name} of\n{text}")
+    }
   }
 
+  var outcomes: List<Text> = [if is_faulty { "faulty" } else if stops { "stops" } else { "sound" }]
+  for at, limit in plain.limits { outcomes.push("{limit.name} {are_broken[at]}") }
   outcomes
 }
 
@@ -239,7 +241,7 @@ test "verdicts match the plain checker's" (seed: Int) {
 test "so do those on a fixed set of models, which has plenty of each outcome" {
   set_time_limit(120s)
   var counts = Map<Text, Int>()
-  for seed in 0..60 {
+  for seed in 0..120 {
     for outcome in compare_with_regions(seed) { counts.increment(outcome) }
   }
 

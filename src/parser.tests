@@ -1,3 +1,6 @@
+import ./model_text
+import ./random_models
+
 // The message, after the text from where the mistake was noticed.
 fn complaint(text: Str) -> Text {
   _ = parse(text) catch mistake {
@@ -34,6 +37,18 @@ test "a whole model is read, and names may come before their declarations" {
     :all([:in_state(1, 1), :negation(:in_state(0, 0))]),
     :clock(ClockTest { clock: 0, relation: :more, time: 1_500_000 }),
   ]))
+}
+
+test "a random model reads back with nothing lost" (seed: Int) {
+  for unit in random_models.units {
+    written = random_models.random_model(seed, unit)
+    var parsed = parse(model_text.text_of(written))
+    for edit machine in parsed.machines {
+      for edit edge in machine.edges { edge.line = 0 }
+    }
+
+    expect parsed == written
+  }
 }
 
 test "each symbol is read as its own relation" {

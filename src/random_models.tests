@@ -1,102 +1,163 @@
-// Writes small random models. Their times are a few ticks, so that bounds often touch.
+// Makes small random models. Their times are a few units, so that bounds often touch.
 import random
+import ./model {
+  ClockTest, Condition, Deadline, Edge, Event, Limit, Machine, Model, Operand, Relation, State, Sum,
+  Update, Variable,
+}
+import ./times { Ticks }
 
 pub const longest_time = 3
 
-// `bounded` has the clock that each state of the machine in hand bounds, if it bounds one.
-type Writer { rng: random.Rng, machines: Int, bounded: Map<Text, Text> = Map() }
+// From the shortest time that a model may have to a third of the longest.
+pub const units = [1, 7, 1000, 1_000_001, 60_000_000, 1_200_000_000_000]
 
-pub fn model_text(seed: Int) -> Text {
+// `owners` has the machine that each clock belongs to.
+type Maker { rng: random.Rng, unit: Int, machines: Int, owners: List<Int> }
+
+// `unit` is in ticks. A seed gives the same model for every unit, with all its times in proportion.
+pub fn random_model(seed: Int, unit: Int = 1) -> Model {
   var rng = random.new(seed)
-  machines = [1, 1, 1, 2, 2, 2, 2, 3][rng.below(8)]
-  var writer = Writer { rng, machines }, text = "signal p, q\nvar n: 0..2 = 0\n"
-  for machine in 0..machines { text += writer.machine(machine) }
-  text += "limit forbids: never {writer.state()} and {writer.condition("")}\n"
-  text += "limit within_time: after {writer.event()} expect {writer.event()} within {writer.time(0)}\n"
-  text += "limit before_time: after {writer.event()} expect {writer.event()} before {writer.time(1)}\n"
-  text
+  layouts: List<List<Int>> = [[0, 0], [0, 0], [0, 0], [0, 1], [0, 1], [0, 1], [0, 0, 1], [0, 1, 2]]
+  owners = layouts[rng.below(layouts.size)]
+  var maker = Maker { rng, unit, machines: owners[owners.size - 1] + 1, owners }
+  var made = Model {
+    signals: ["p", "q"],
+    variables: [
+      Variable { name: "n", low: 0, high: 2, initial: 0 },
+      Variable { name: "m", low: -1, high: 0, initial: -1 },
+    ],
+  }
+
+  for clock, owner in owners { made.clocks.push("M{owner}.t{clock}") }
+  for number in 0..maker.machines { made.machines.push(maker.machine(number)) }
+  forbidden = Condition.all([maker.state_test(), maker.condition(none)])
+  made.limits.push(Limit { name: "forbids", rule: :forbid(forbidden) })
+  made.limits.push(Limit { name: "within_time", rule: :deadline(maker.deadline(false)) })
+  made.limits.push(Limit { name: "before_time", rule: :deadline(maker.deadline(true)) })
+  made
 }
 
-fn Writer.pick(edit self, choices: [Str]) -> Text { choices[@rng.below(choices.size)] }
+fn Maker.pick<T: Copy>(edit self, choices: [T]) -> T { choices[@rng.below(choices.size)] }
 
-fn Writer.time(edit self, least: Int) -> Text { "{least + @rng.below(longest_time + 1 - least)}us" }
-
-fn Writer.state(edit self) -> Text { "M{@rng.below(@machines)}.{@pick(["a", "b", "c"])}" }
-
-// A lone machine has two clocks, and others have one each.
-fn Writer.own_clock(edit self) -> Text {
-  if @machines == 1 { @pick(["t", "u"]) } else { "t" }
+fn Maker.time(edit self, least: Int, most: Int = longest_time) -> Ticks {
+  @unit * (least + @rng.below(most + 1 - least))
 }
 
-fn Writer.machine(edit self, number: Int) -> Text {
-  var text = "machine M{number} \{\n  clock {if @machines == 1 { "t, u" } else { "t" }}\n"
-  @bounded.clear()
-  for state in ["a", "b", "c"] {
-    clock = @own_clock()
-    stay = match @rng.below(5) {
-      0 | 1 => " while {clock} <= {@time(0)}"
-      2 => " while {clock} < {@time(1)}"
-      else => ""
+fn Maker.clocks_of(self, machine: Int) -> List<Size> {
+  List.filled_by(@owners.size, clock => Size(clock)).filter(clock => @owners[clock] == machine)
+}
+
+// Usually one of the machine's own.
+fn Maker.clock(edit self, machine: Int?) -> Size {
+  if machine is some(owner) and @rng.chance(0.9) { return @pick(@clocks_of(owner)) }
+  @rng.below(@owners.size)
+}
+
+fn Maker.machine(edit self, number: Int) -> Machine {
+  var machine = Machine { name: "M{number}" }
+  for name in ["a", "b", "c"] {
+    var state = State { name }
+    for _ in 0..@pick([0, 0, 0, 1, 1, 1, 2]) {
+      relation = @pick([Relation.at_most, :at_most, :less])
+      clock = @clock(number)
+      state.stay.push(ClockTest { clock, relation, time: @time(Int(relation is :less)) })
     }
 
-    if not stay.is_empty() { @bounded[state] = clock }
-    text += "  state {state}{stay}\n"
+    machine.states.push(state)
   }
 
   // Most machines can go round their states unasked, or time would nearly always stop.
-  for (from, to) in [("a", "b"), ("b", "c"), ("c", "a")] {
-    text += "  {from} -> {to}{@clauses(number, to, is_main: true)}\n"
+  for from in 0..3 {
+    var edge = Edge { line: 0, from, to: (from + 1) % 3, sends: @signal_or_none(0.5) }
+    if @rng.chance(0.4) {
+      relation = @pick([Relation.more, :at_least])
+      edge.guard = :clock(ClockTest { clock: @clock(number), relation, time: @time(0, 2) })
+    }
+
+    machine.edges.push(edge)
   }
 
   for _ in 0..@rng.below(4) {
-    to = @pick(["a", "b", "c"])
-    text += "  {@pick(["a", "b", "c"])} -> {to}{@clauses(number, to, is_main: false)}\n"
-  }
+    var edge = Edge { line: 0, from: @rng.below(3), to: @rng.below(3) }
+    edge.receives = @signal_or_none(0.6)
+    if edge.receives is none { edge.sends = @signal_or_none(0.5) }
+    if @rng.chance(0.5) { edge.guard = @condition(number) }
+    machine.edges.push(edge)
 
-  text + "}\n"
-}
-
-fn Writer.clauses(edit self, number: Int, to: Str, is_main: Bool) -> Text {
-  var text = if is_main {
-    @pick(["", "", " send p", " send q"])
-  } else {
-    @pick(["", " send p", " receive p", " receive p", " receive q"])
-  }
-
-  if @rng.chance(0.5) {
-    text += if is_main {
-      " when {@own_clock()} {@pick([">", ">="])} {@rng.below(3)}us"
-    } else {
-      " when {@condition("M{number}")}"
+    // A rival for the same signal.
+    if edge.receives is not none and @rng.chance(0.4) {
+      machine.edges.push(Edge { ..edge, to: (edge.to + 1) % 3, guard: @condition(number) })
     }
   }
 
-  if @bounded.get(to) is some(clock) {
-    if @rng.chance(0.9) { text += " reset {clock}" }
-  } else if @rng.chance(0.4) {
-    text += " reset {@own_clock()}"
+  for edit edge in machine.edges {
+    for clock in @clocks_of(number) {
+      is_bounded = machine.states[edge.to].stay.any(test => test.clock == clock)
+      if @rng.chance(if is_bounded { 0.9 } else { 0.35 }) { edge.resets.push(clock) }
+    }
+
+    for _ in 0..@pick([0, 0, 0, 0, 0, 0, 0, 0, 1, 2]) { edge.updates.push(@update()) }
   }
 
-  if @rng.chance(0.2) {
-    text += " set n = {@pick(["0", "1", "2 - n", "2 - n", "n + 1"])}"
-  }
-
-  text
+  machine
 }
 
-fn Writer.condition(edit self, owner: Str) -> Text {
-  relation = @pick(["<", "<=", "==", "!=", ">=", ">"])
+fn Maker.signal_or_none(edit self, chance: F64) -> Size? {
+  if @rng.chance(chance) { @pick([Size(0), 0, 1]) } else { none }
+}
+
+const n = Operand.variable(0)
+const m = Operand.variable(1)
+
+fn number(value: Int) -> Sum { Sum { added: [:number(value)] } }
+
+// The last two can take a variable out of its range.
+fn Maker.update(edit self) -> Update {
   match @rng.below(9) {
-    0 => "({@condition(owner)} and {@condition(owner)})"
-    1 => "({@condition(owner)} or {@condition(owner)})"
-    2 => "not {@condition(owner)}"
-    3 => @state()
-    4 => "n {relation} {@rng.below(3)}"
-    5 | 6 if not owner.is_empty() => "{@own_clock()} {relation} {@time(0)}"
-    else => "M{@rng.below(@machines)}.{@own_clock()} {relation} {@time(0)}"
+    0 | 1 => Update { variable: 0, value: number(@rng.below(3)) }
+    2 | 3 => Update { variable: 0, value: Sum { added: [:number(2)], subtracted: [n] } }
+    4 => Update { variable: 0, value: Sum { subtracted: [m, m] } }
+    5 | 6 => Update { variable: 1, value: Sum { subtracted: [:number(1), m] } }
+    7 => Update { variable: 0, value: Sum { added: [n, :number(1)] } }
+    else => Update { variable: 1, value: Sum { added: [m], subtracted: [n] } }
   }
 }
 
-fn Writer.event(edit self) -> Text {
-  if @rng.chance(0.4) { @pick(["p", "q", "n > 0"]) } else { @pick(["", "not "]) + @state() }
+fn Maker.state_test(edit self) -> Condition { :in_state(@rng.below(@machines), @rng.below(3)) }
+
+fn Maker.value_test(edit self) -> Condition {
+  left = if @rng.chance(0.5) { Sum { added: [n] } } else { Sum { added: [n], subtracted: [m] } }
+  :values(left, @pick(Relation.all), number(@rng.below(3)))
+}
+
+fn Maker.condition(edit self, machine: Int?) -> Condition {
+  match @rng.below(10) {
+    0 => :all(@parts(machine))
+    1 => :any(@parts(machine))
+    2 => :negation(@condition(machine))
+    3 => @state_test()
+    4 => @value_test()
+    else =>
+      :clock(ClockTest { clock: @clock(machine), relation: @pick(Relation.all), time: @time(0) })
+  }
+}
+
+fn Maker.parts(edit self, machine: Int?) -> List<Condition> {
+  var parts = List<Condition>()
+  for _ in 0..@pick([2, 2, 3]) { parts.push(@condition(machine)) }
+  parts
+}
+
+fn Maker.deadline(edit self, is_strict: Bool) -> Deadline {
+  Deadline { trigger: @event(), response: @event(), time: @time(Int(is_strict)), is_strict }
+}
+
+fn Maker.event(edit self) -> Event {
+  match @rng.below(10) {
+    0..=2 => :signal(@rng.below(2))
+    3 => :condition(@value_test())
+    4 => :condition(:any([@state_test(), @value_test()]))
+    5 | 6 => :condition(:negation(@state_test()))
+    else => :condition(@state_test())
+  }
 }
