@@ -208,21 +208,26 @@ fn compare_with_regions(seed: Int) -> List<Text> {
   plain = random_models.random_model(seed)
   is_faulty = regions.has_faulty_step(plain)
   stops = not is_faulty and regions.can_stop_time(plain)
-  are_broken = plain.limits.map(limit => regions.is_broken(plain, limit.rule))
+  answers = plain.limits.map(limit => regions.answer(plain, limit.rule))
   for unit in random_models.units {
     text = model_text.text_of(random_models.random_model(seed, unit))
     parsed = parser.parse(text)
     soundness = check_soundness(parsed, 100_000)
     expect_verdict(soundness, is_faulty or stops, "soundness of\n{text}")
     expect stops == (soundness is :broken(trace) and trace.finding is :time_stops(_))
+    if stops and soundness is :broken(trace) {
+      expect regions.has_time_stopped(plain, trace.end, i128(unit) * 10.pow(trace.run.places))
+    }
+
     for at, limit in parsed.limits {
       verdict = check_limit(parsed, limit.rule, :proved(false), 100_000)
-      expect_verdict(verdict, are_broken[at], "{limit.name} of\n{text}")
+      expect_verdict(verdict, answers[at] is :broken, "{limit.name} of\n{text}")
+      expect (verdict is :proved(true)) == (answers[at] is :idle)
     }
   }
 
   var outcomes: List<Text> = [if is_faulty { "faulty" } else if stops { "stops" } else { "sound" }]
-  for at, limit in plain.limits { outcomes.push("{limit.name} {are_broken[at]}") }
+  for at, limit in plain.limits { outcomes.push("{limit.name} {answers[at] is :broken}") }
   outcomes
 }
 

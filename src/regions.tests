@@ -4,6 +4,7 @@
 // their fractions are in the same order (Alur and Dill, 1994).
 import ./model { Condition, Edge, Event, Model, Relation, Rule, Sum }
 import ./random_models { longest_time }
+import ./replay { Snapshot }
 
 // `rank` is 0 for a whole number of ticks, and otherwise its fraction's place among the clocks'.
 data Reading { whole: Int = 0, rank: Int = 0 }
@@ -13,16 +14,23 @@ const too_long = Reading { whole: longest_time + 1 }
 // The last clock is this checker's own. A run may pick any one trigger to time with it.
 data Region { states: List<Size>, values: List<Int>, clocks: List<Reading>, is_timing: Bool }
 
-pub fn is_broken(model: Model, rule: Rule) -> Bool {
-  reachable(model, rule).keys().any(region => match rule {
-    :forbid(condition) => region.holds(condition)
-    :deadline(deadline) => region.is_timing
-      and region.compare(
-        model.clocks.size,
-        if deadline.is_strict { :at_least } else { :more },
-        deadline.time,
-      )
-  })
+// A deadline is idle if it never starts to run.
+pub type Answer = broken | kept | idle
+
+pub fn answer(model: Model, rule: Rule) -> Answer {
+  found = reachable(model, rule).keys()
+  if found.any(region => region.breaks(model, rule)) { return :broken }
+  if rule is :deadline(_) and not found.any(region => region.is_timing) { :idle } else { :kept }
+}
+
+fn Region.breaks(self, model: Model, rule: Rule) -> Bool {
+  match rule {
+    :forbid(condition) => @holds(condition)
+    :deadline(deadline) => {
+      too_late: Relation = if deadline.is_strict { :at_least } else { :more }
+      @is_timing and @compare(model.clocks.size, too_late, deadline.time)
+    }
+  }
 }
 
 pub fn has_faulty_step(model: Model) -> Bool {
@@ -31,10 +39,35 @@ pub fn has_faulty_step(model: Model) -> Bool {
   })
 }
 
-// This lets the checker's clock tick for ever, and works back from the regions where it does.
 pub fn can_stop_time(model: Model) -> Bool {
+  not stuck_regions(model, first_region(model)).is_empty()
+}
+
+// Whether no run from this moment lets a tick pass. Its clocks count `scale` to a tick.
+pub fn has_time_stopped(model: Model, moment: Snapshot, scale: i128) -> Bool {
+  readings = moment.clocks.map(clock => {
+    rank = moment.clocks.count(other => 0 < other % scale <= clock % scale)
+    if clock > longest_time * scale {
+      too_long
+    } else {
+      Reading { whole: Int(clock / scale), rank }
+    }
+  })
+
+  var start = Region {
+    states: moment.states,
+    values: moment.values,
+    clocks: readings + [Reading {}],
+    is_timing: false,
+  }
+
+  start.renumber()
+  stuck_regions(model, start).has(start)
+}
+
+// This lets the checker's clock tick for ever, and works back from the regions where it does.
+fn stuck_regions(model: Model, take start: Region) -> List<Region> {
   ticker = model.clocks.size
-  var start = first_region(model)
   start.clocks[ticker] = Reading {}
   var sources = Map.of_pairs([(start, List<Region>())])
   var pending: List<Region> = [start], ticking = List<Region>()
@@ -57,7 +90,7 @@ pub fn can_stop_time(model: Model) -> Bool {
     if sources.swap_remove(region) is some(earlier) { ticking.append(earlier) }
   }
 
-  not sources.is_empty()
+  sources.keys()
 }
 
 fn first_region(model: Model) -> Region {
