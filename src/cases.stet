@@ -2,8 +2,9 @@
 // `or` or a `!=` in it becomes several cases, and holds if all the constraints of any one do.
 import ./bounds { at_most, below }
 import ./budget { Budget }
+import ./meaning { Instant, reads_first_clocks }
 import ./model { ClockTest, Condition }
-import ./zones { Constraint, Point, zero_clock }
+import ./zones { Constraint, Point, all_hold, zero_clock }
 
 pub type Case = List<Constraint>
 
@@ -12,6 +13,29 @@ pub data Situation { states: List<Size>, values: List<Int>, is_waiting: Bool = f
 
 // The model counts its clocks from 0, and zones count them from 1.
 pub fn zone_clock(model_clock: Size) -> Size { model_clock + 1 }
+
+// A point has the zero clock first and the stopwatch last, and the model's clocks between them.
+pub spec fn Situation.at(self, point: Point) -> Instant {
+  opaque
+
+  claim result.states == @states, result.values == @values, result.scale == point.scale
+  claim result.clocks.size == max(point.moments.size - 2, 0)
+  claim every clock in 0..result.clocks.size {
+    result.clocks[clock] == point.gap(clock + 1, 0).units
+  }
+
+  Instant {
+    states: @states,
+    values: @values,
+    clocks: range_list(0, point.moments.size - 2).map(clock => point.gap(clock + 1, 0).units),
+    scale: point.scale,
+  }
+}
+
+// The point has a value for each clock that the condition reads.
+pub spec fn can_decide(point: Point, condition: Condition) -> Bool {
+  point.scale > 0 and reads_first_clocks(condition, point.moments.size - 2)
+}
 
 // What a test means, for a clock that may show any fraction of a tick.
 pub spec fn passes_at(test: ClockTest, point: Point) -> Bool {
@@ -28,9 +52,7 @@ pub spec fn passes_at(test: ClockTest, point: Point) -> Bool {
 }
 
 pub spec fn holds_in_some(cases: [Case], point: Point) -> Bool {
-  any case in cases {
-    every constraint in case { constraint.holds_at(point) }
-  }
+  any case in cases { all_hold(case, point) }
 }
 
 // The cases in which the test's result is `wanted`.
@@ -60,6 +82,13 @@ pub fn Situation.cases(
   edit budget: Budget,
 ) -> List<Case> {
   claim if succeeds { Budget.spend never failed }
+  claim if succeeds {
+    every point: Point {
+      if can_decide(point, condition) {
+        holds_in_some(result, point) == (@at(point).holds(condition) == wanted)
+      }
+    }
+  }
 
   match condition {
     :in_state(machine, state) => always_if((@states[machine] == state) == wanted)
@@ -80,9 +109,22 @@ fn Situation.combined(
   edit budget: Budget,
 ) -> List<Case> {
   claim if succeeds { Budget.spend never failed }
+  claim if succeeds {
+    every point: Point {
+      if point.scale > 0 and every part in parts { can_decide(point, part) } {
+        holds_in_some(result, point) == combines(@at(point), parts, wanted, needs_all)
+      }
+    }
+  }
 
   var found = always_if(needs_all)
-  for part in parts {
+  for at, part in parts {
+    invariant every point: Point {
+      if point.scale > 0 and every each in parts { can_decide(point, each) } {
+        holds_in_some(found, point) == combines(@at(point), parts[..at], wanted, needs_all)
+      }
+    }
+
     more = @cases(part, wanted, edit budget)
     if needs_all { found = both(found, more, edit budget) } else { found.append(more) }
     if not needs_all and found.has([]) { return always_if(true) }
@@ -91,16 +133,51 @@ fn Situation.combined(
   found
 }
 
+spec fn combines(now: Instant, parts: [Condition], wanted: Bool, needs_all: Bool) -> Bool {
+  if needs_all {
+    every part in parts { now.holds(part) == wanted }
+  } else {
+    any part in parts { now.holds(part) == wanted }
+  }
+}
+
 pub fn always_if(holds: Bool) -> List<Case> {
+  claim every point: Point { holds_in_some(result, point) == holds }
+
   if holds { [[]] } else { [] }
 }
 
 // The cases in which one of each list holds. Their number can double with each part of a condition,
 // so all but the first are paid for.
 pub fn both(firsts: [Case], seconds: [Case], edit budget: Budget) -> List<Case> {
+  claim if succeeds {
+    every point: Point {
+      if point.scale > 0 {
+        holds_in_some(result, point)
+          == (holds_in_some(firsts, point) and holds_in_some(seconds, point))
+      }
+    }
+  }
+
   var found = List<Case>()
-  for first in firsts {
-    for second in seconds {
+  for i, first in firsts {
+    invariant every point: Point {
+      if point.scale > 0 {
+        holds_in_some(found, point)
+          == (holds_in_some(firsts[..i], point) and holds_in_some(seconds, point))
+      }
+    }
+
+    spec earlier = found
+    for j, second in seconds {
+      invariant every point: Point {
+        if point.scale > 0 {
+          holds_in_some(found, point)
+            == (holds_in_some(earlier, point)
+              or (all_hold(first, point) and holds_in_some(seconds[..j], point)))
+        }
+      }
+
       if contradict(first, second) { continue }
       if not found.is_empty() { budget.spend() }
       found.push(first + second)
@@ -111,6 +188,12 @@ pub fn both(firsts: [Case], seconds: [Case], edit budget: Budget) -> List<Case> 
 }
 
 pub fn contradict(first: Case, second: Case) -> Bool {
+  claim if result {
+    every point: Point {
+      if point.scale > 0 { not (all_hold(first, point) and all_hold(second, point)) }
+    }
+  }
+
   first.any(a => second.any(b => {
     a.left == b.right and a.right == b.left and a.bound.plus(b.bound).is_tighter_than(at_most(0))
   }))

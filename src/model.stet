@@ -1,4 +1,5 @@
 // A model, as the parser leaves it. Every name has been replaced by a position in one of its lists.
+import ./meaning
 import ./times { Ticks }
 
 pub data Model {
@@ -76,6 +77,8 @@ pub fn Model.edge(self, action: Action) -> read Edge {
 }
 
 pub fn Relation.holds(self, left: i128, right: i128) -> Bool {
+  claim result == meaning.compares(left, self, right)
+
   match self {
     :less => left < right
     :at_most => left <= right
@@ -96,10 +99,14 @@ pub fn Condition.clock_tests(self) -> List<ClockTest> {
 }
 
 pub fn Sum.value(self, values: [Int]) -> i128 {
+  claim result == meaning.total(self, values)
+
   @added.sum(operand => operand.value(values)) - @subtracted.sum(operand => operand.value(values))
 }
 
 fn Operand.value(self, values: [Int]) -> i128 {
+  claim result == meaning.amount(self, values)
+
   match self {
     :number(number) => number
     :variable(variable) => values[variable]
