@@ -74,6 +74,14 @@ pub fn of_test(test: ClockTest, wanted: Bool) -> List<Case> {
   }
 }
 
+pub fn of_upper_bound(test: ClockTest) -> Constraint {
+  claim if meaning.is_upper_bound(test) { result.left == test.clock + 1 }
+  claim every point: Point { result.holds_at(point) == passes_at(test, point) }
+
+  [[only]] = of_test(test, true) else panic("an upper bound is a single constraint")
+  only
+}
+
 // The cases in which the condition's result is `wanted`.
 pub fn Situation.cases(
   self,

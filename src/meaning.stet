@@ -1,6 +1,6 @@
 // What a model means. Claims about the search and about the replay are both stated in these terms,
 // so nothing here knows of zones, or calls any of the program's code.
-import ./model { ClockTest, Condition, Operand, Relation, Sum }
+import ./model { Action, ClockTest, Condition, Edge, Event, Goal, Model, Operand, Relation, Sum }
 
 // Everything about the machines at one moment. Clocks count in `scale`ths of a tick, and a scale
 // can be any size, so they can show any fraction.
@@ -45,6 +45,78 @@ pub spec fn Instant.holds(self, condition: Condition) -> Bool {
   }
 }
 
+pub spec fn stay_of(model: Model, machine: Int, state: Int) -> [ClockTest] {
+  owner = model.machines.get(machine) else return []
+  found = owner.states.get(state) else return []
+  found.stay
+}
+
+// Every machine's `while` holds.
+pub spec fn Instant.may_stay(self, model: Model) -> Bool {
+  every machine, state in @states {
+    every test in stay_of(model, machine, state) { @passes(test) }
+  }
+}
+
+pub spec fn has_edge(model: Model, action: Action) -> Bool {
+  action.machine < model.machines.size and action.edge < model.machines[action.machine].edges.size
+}
+
+pub spec fn edge_of(model: Model, action: Action) -> Edge {
+  if not has_edge(model, action) { return Edge { line: 0, from: 0, to: 0 } }
+  model.machines[action.machine].edges[action.edge]
+}
+
+pub spec fn Instant.is_enabled(self, model: Model, action: Action) -> Bool {
+  has_edge(model, action)
+    and @states.get(action.machine) == edge_of(model, action).from
+    and @holds(edge_of(model, action).guard)
+}
+
+pub spec fn Instant.can_receive(self, model: Model, action: Action, signal: Size) -> Bool {
+  @is_enabled(model, action) and edge_of(model, action).receives == signal
+}
+
+pub spec fn Instant.is_ready(self, model: Model, machine: Int, signal: Size) -> Bool {
+  opaque
+  any action: Action {
+    action.machine == machine and @can_receive(model, action, signal)
+  }
+}
+
+// The actions are a step: an edge that receives nothing, and then, if it sends a signal, one edge
+// of each other machine that's ready for that, in the order of the machines.
+pub spec fn Instant.can_take(self, model: Model, actions: [Action]) -> Bool {
+  first = actions.first() else return false
+  @is_enabled(model, first)
+    and edge_of(model, first).receives is none
+    and match edge_of(model, first).sends {
+      none => actions == [first]
+      some(signal) => @is_broadcast(model, first, signal, actions, @states.size)
+    }
+}
+
+// The actions are the sender's, and then what the first `count` machines do about its signal.
+pub spec fn Instant.is_broadcast(
+  self,
+  model: Model,
+  sender: Action,
+  signal: Size,
+  actions: [Action],
+  count: Int,
+) -> Bool {
+  if count <= 0 { return actions == [sender] }
+  machine = count - 1
+  if machine == sender.machine or not @is_ready(model, machine, signal) {
+    return @is_broadcast(model, sender, signal, actions, machine)
+  }
+
+  last = actions.last() else return false
+  last.machine == machine
+    and @can_receive(model, last, signal)
+    and @is_broadcast(model, sender, signal, actions[..actions.size - 1], machine)
+}
+
 // The condition reads none but the first `count` clocks.
 pub spec fn reads_first_clocks(condition: Condition, count: Int) -> Bool {
   match condition {
@@ -53,4 +125,34 @@ pub spec fn reads_first_clocks(condition: Condition, count: Int) -> Bool {
     :negation(inner) => reads_first_clocks(inner, count)
     :all(parts) | :any(parts) => every part in parts { reads_first_clocks(part, count) }
   }
+}
+
+// What the parser sees to, of those things that the proofs rely on.
+pub spec fn is_well_formed(model: Model) -> Bool {
+  every machine in model.machines {
+    (every state in machine.states {
+      every test in state.stay { is_upper_bound(test) and test.clock < model.clocks.size }
+    })
+      and every edge in machine.edges {
+        reads_first_clocks(edge.guard, model.clocks.size)
+          and every clock in edge.resets { clock < model.clocks.size }
+      }
+  }
+}
+
+// A bound from above, which a clock keeps when it's zero.
+pub spec fn is_upper_bound(test: ClockTest) -> Bool {
+  test.relation is :at_most or (test.relation is :less and test.time > 0)
+}
+
+pub spec fn suits(goal: Goal, model: Model) -> Bool {
+  match goal {
+    :soundness => true
+    :limit(:forbid(condition)) => reads_first_clocks(condition, model.clocks.size)
+    :limit(:deadline(deadline)) => is_timeless(deadline.trigger) and is_timeless(deadline.response)
+  }
+}
+
+pub spec fn is_timeless(event: Event) -> Bool {
+  if event is :condition(condition) { reads_first_clocks(condition, 0) } else { true }
 }

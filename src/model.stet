@@ -76,6 +76,44 @@ pub fn Model.edge(self, action: Action) -> read Edge {
   @machines[action.machine].edges[action.edge]
 }
 
+// True of every model that the parser returns, with each of its limits.
+pub fn Model.is_fit_for(self, goal: Goal) -> Bool {
+  claim if result { meaning.is_well_formed(self) and meaning.suits(goal, self) }
+
+  count = @clocks.size
+  @machines.all(machine => machine.is_well_formed(count)) and match goal {
+    :soundness => true
+    :limit(:forbid(condition)) => condition.reads_first_clocks(count)
+    :limit(:deadline(deadline)) =>
+      deadline.trigger.is_timeless() and deadline.response.is_timeless()
+  }
+}
+
+fn Machine.is_well_formed(self, clock_count: Size) -> Bool {
+  @states.all(state => state.stay.all(test => test.is_upper_bound() and test.clock < clock_count))
+    and @edges.all(edge => edge.guard.reads_first_clocks(clock_count))
+    and @edges.all(edge => edge.resets.all(clock => clock < clock_count))
+}
+
+fn ClockTest.is_upper_bound(self) -> Bool {
+  @relation is :less | :at_most and @relation.holds(0, @time)
+}
+
+fn Event.is_timeless(self) -> Bool {
+  if self is :condition(condition) { condition.reads_first_clocks(0) } else { true }
+}
+
+fn Condition.reads_first_clocks(self, count: Size) -> Bool {
+  claim result == meaning.reads_first_clocks(self, count)
+
+  match self {
+    :in_state(_, _) | :values(_, _, _) => true
+    :clock(test) => test.clock < count
+    :negation(inner) => inner.reads_first_clocks(count)
+    :all(parts) | :any(parts) => parts.all(part => part.reads_first_clocks(count))
+  }
+}
+
 pub fn Relation.holds(self, left: i128, right: i128) -> Bool {
   claim result == meaning.compares(left, self, right)
 

@@ -3,7 +3,9 @@ import ./budget { Budget }
 import ./cases { Case, Situation, both, zone_clock }
 import ./ceilings { Ceilings }
 import ./deadlines
+import ./meaning { edge_of, has_edge }
 import ./model { Action, ClockTest, Goal, Model, OutOfRange }
+import ./zones { Point, all_hold }
 
 // A step, and one case in which it can be taken.
 pub data Move { actions: List<Action>, guard: Case, resets: List<Size> = [] }
@@ -19,17 +21,51 @@ pub type Network {
   ceilings: Ceilings,
   leaving: List<List<List<Action>>>,  // For each machine and state, the edges out of it.
 }
-
-pub fn Network.new(model: Model, goal: Goal) -> Network {
-  var leaving = model.machines.map(machine => List.filled(machine.states.size, List<Action>()))
-  for machine, each in model.machines {
-    for at, edge in each.edges {
-      leaving[machine][edge.from].push(Action { machine, edge: at })
+  claim meaning.is_well_formed(@model), meaning.suits(@goal, @model)
+  claim @width == @model.clocks.size + 2
+  claim every machine, by_state in @leaving {
+    every state, actions in by_state {
+      every action: Action {
+        actions.has(action) == leaves(@model, action, machine, state)
+      }
     }
   }
 
+spec fn leaves(model: Model, action: Action, machine: Int, state: Int) -> Bool {
+  has_edge(model, action) and action.machine == machine and edge_of(model, action).from == state
+}
+
+// The point has a value for each of the network's clocks.
+pub spec fn Network.fits(self, point: Point) -> Bool {
+  point.scale > 0 and point.moments.size == @width
+}
+
+pub fn Network.new(model: Model, goal: Goal) -> Network {
+  require model.is_fit_for(goal)
+  claim result.model == model, result.goal == goal
+
+  leaving = List.filled_by(model.machines.size, machine => edges_by_state(model, machine))
   width = zone_clock(model.clocks.size) + 1
   Network { model, width, goal, ceilings: Ceilings(model, width, tests_of(goal)), leaving }
+}
+
+fn edges_by_state(model: Model, machine: Size) -> List<List<Action>> {
+  claim every state, actions in result {
+    every action: Action { actions.has(action) == leaves(model, action, machine, state) }
+  }
+
+  var by_state = List.filled(model.machines[machine].states.size, List<Action>())
+  for at, edge in model.machines[machine].edges {
+    invariant every state, actions in by_state {
+      every action: Action {
+        actions.has(action) == (leaves(model, action, machine, state) and action.edge < at)
+      }
+    }
+
+    by_state[edge.from].push(Action { machine, edge: at })
+  }
+
+  by_state
 }
 
 // The tests that a goal itself makes on the model's clocks.
@@ -67,16 +103,39 @@ pub fn Network.ceilings_at(self, situation: Situation) -> ceilings.Row {
 
 // The bounds that clocks have to keep for the machines to stay as they are.
 pub fn Network.stay(self, situation: Situation) -> Case {
+  claim every point: Point {
+    if @fits(point) {
+      all_hold(result, point) == situation.at(point).may_stay(@model)
+    }
+  }
+
   var constraints = Case()
-  for machine, state in situation.states { constraints.append(@stay_of(machine, state)) }
+  for machine, state in situation.states {
+    invariant every point: Point {
+      if @fits(point) {
+        all_hold(constraints, point) == every k in 0..machine {
+          every test in meaning.stay_of(@model, k, situation.states[k]) {
+            cases.passes_at(test, point)
+          }
+        }
+      }
+    }
+
+    constraints.append(@stay_of(machine, state))
+  }
+
   constraints
 }
 
 fn Network.stay_of(self, machine: Size, state: Size) -> Case {
-  @model.machines[machine].states[state].stay.flat_map(test => {
-    [only] = cases.of_test(test, true) else panic("an upper bound is a single case")
-    only
-  })
+  spec tests = meaning.stay_of(@model, machine, state)
+  claim result.size == tests.size
+  claim every at, test in tests {
+    result[at].left == test.clock + 1
+      and every point: Point { result[at].holds_at(point) == cases.passes_at(test, point) }
+  }
+
+  @model.machines[machine].states[state].stay.map(test => cases.of_upper_bound(test))
 }
 
 pub fn Network.outlook(self, situation: Situation, edit budget: Budget) -> Outlook {
