@@ -55,6 +55,10 @@ pub spec fn holds_in_some(cases: [Case], point: Point) -> Bool {
   any case in cases { all_hold(case, point) }
 }
 
+pub spec fn are_bare(cases: [Case]) -> Bool {
+  every case in cases { case.is_empty() }
+}
+
 // The cases in which the test's result is `wanted`.
 pub fn of_test(test: ClockTest, wanted: Bool) -> List<Case> {
   claim every point: Point {
@@ -98,6 +102,8 @@ pub fn Situation.cases(
     }
   }
 
+  claim if succeeds and reads_first_clocks(condition, 0) { are_bare(result) }
+
   match condition {
     :in_state(machine, state) => always_if((@states[machine] == state) == wanted)
     :clock(test) => of_test(test, wanted)
@@ -124,6 +130,8 @@ fn Situation.combined(
       }
     }
   }
+
+  claim if succeeds and every part in parts { reads_first_clocks(part, 0) } { are_bare(result) }
 
   var found = always_if(needs_all)
   for at, part in parts {
@@ -166,6 +174,8 @@ pub fn both(firsts: [Case], seconds: [Case], edit budget: Budget) -> List<Case> 
       }
     }
   }
+
+  claim if succeeds and are_bare(firsts) and are_bare(seconds) { are_bare(result) }
 
   var found = List<Case>()
   for i, first in firsts {

@@ -2,6 +2,7 @@
 // unanswered is the first to be late, and a response answers them all.
 import ./budget { Budget }
 import ./cases { Situation }
+import ./meaning { Instant, is_timeless }
 import ./model { ClockTest, Condition, Deadline }
 import ./zones { Point }
 
@@ -15,7 +16,15 @@ pub fn wait_after(
   after: Situation,
   edit budget: Budget,
 ) -> Wait {
+  proved require is_timeless(deadline.trigger), is_timeless(deadline.response)
   claim if succeeds { Budget.spend never failed }
+  claim if succeeds {
+    now = without_clocks(after)
+    was = if before is some(earlier) { some(without_clocks(earlier)) } else { none }
+    goes_on = before is some(earlier) and earlier.is_waiting and not now.answers(deadline, sent)
+    (result is :continuing) == goes_on
+      and (result is :started) == (not goes_on and now.triggers(deadline, was, sent))
+  }
 
   if deadline.response is :condition(wanted) and holds(wanted, after, edit budget) { return :idle }
   is_answered = deadline.response is :signal(signal) and sent == signal
@@ -32,7 +41,33 @@ pub fn wait_after(
   if is_triggered { :started } else { :idle }
 }
 
+pub spec fn without_clocks(situation: Situation) -> Instant {
+  situation.at(Point { moments: [0, 0], scale: 1 })
+}
+
+pub proof fn ignores_clocks(deadline: Deadline, situation: Situation, point: Point) {
+  require is_timeless(deadline.trigger), is_timeless(deadline.response)
+  claim if deadline.trigger is :condition(condition) {
+    situation.at(point).holds(condition) == without_clocks(situation).holds(condition)
+  }
+
+  claim if deadline.response is :condition(condition) {
+    situation.at(point).holds(condition) == without_clocks(situation).holds(condition)
+  }
+
+  if deadline.trigger is :condition(condition) {
+    meaning.ignores_clocks(condition, situation.at(point), without_clocks(situation))
+  }
+
+  if deadline.response is :condition(condition) {
+    meaning.ignores_clocks(condition, situation.at(point), without_clocks(situation))
+  }
+}
+
 fn holds(condition: Condition, situation: Situation, edit budget: Budget) -> Bool {
+  proved require meaning.reads_first_clocks(condition, 0)
+  claim if succeeds { result == without_clocks(situation).holds(condition) }
+
   not situation.cases(condition, true, edit budget).is_empty()
 }
 

@@ -1,6 +1,8 @@
 // What a model means. Claims about the search and about the replay are both stated in these terms,
 // so nothing here knows of zones, or calls any of the program's code.
-import ./model { Action, ClockTest, Condition, Edge, Event, Goal, Model, Operand, Relation, Sum }
+import ./model {
+  Action, ClockTest, Condition, Deadline, Edge, Event, Goal, Model, Operand, Relation, Sum, Update,
+}
 
 // Everything about the machines at one moment. Clocks count in `scale`ths of a tick, and a scale
 // can be any size, so they can show any fraction.
@@ -117,6 +119,87 @@ pub spec fn Instant.is_broadcast(
     and @is_broadcast(model, sender, signal, actions[..actions.size - 1], machine)
 }
 
+// Where a step leads. This is none if the step is faulty, by taking a variable out of its range or
+// leaving a `while` false.
+pub spec fn Instant.after(self, model: Model, actions: [Action]) -> Instant? {
+  next = Instant {
+    states: states_after(model, @states, actions),
+    values: try values_after(model, @values, actions),
+    clocks: clocks_after(model, @clocks, actions),
+    scale: @scale,
+  }
+
+  if next.may_stay(model) { next } else { none }
+}
+
+pub spec fn states_after(model: Model, states: [Size], actions: [Action]) -> [Size] {
+  claim result.size == states.size
+  claim every machine, state in states {
+    result[machine] == state or any action in actions { action.machine == machine }
+  }
+
+  last = actions.last() else return states
+  earlier = states_after(model, states, actions[..actions.size - 1])
+  if last.machine >= earlier.size { return earlier }
+  earlier.with_item_at(last.machine, edge_of(model, last).to)
+}
+
+pub spec fn values_after(model: Model, values: [Int], actions: [Action]) -> List<Int>? {
+  first = actions.first() else return values
+  values_after(model, try updated(model, values, edge_of(model, first).updates), actions[1..])
+}
+
+pub spec fn updated(model: Model, values: [Int], updates: [Update]) -> List<Int>? {
+  first = updates.first() else return values
+  variable = try model.variables.get(first.variable)
+  value = total(first.value, values)
+  if first.variable >= values.size or not variable.low <= value <= variable.high { return none }
+  updated(model, values.with_item_at(first.variable, value), updates[1..])
+}
+
+pub spec fn clocks_after(model: Model, clocks: [Int], actions: [Action]) -> [Int] {
+  opaque
+
+  claim result.size == clocks.size
+  claim every at, clock in clocks {
+    result[at] == if is_reset(model, actions, at) { 0 } else { clock }
+  }
+
+  range_list(0, clocks.size).map(at => if is_reset(model, actions, at) { 0 } else { clocks[at] })
+}
+
+pub spec fn is_reset(model: Model, actions: [Action], clock: Int) -> Bool {
+  any action in actions {
+    any each in edge_of(model, action).resets { each == clock }
+  }
+}
+
+pub spec fn signal_of(model: Model, actions: [Action]) -> Size? {
+  edge_of(model, try actions.first()).sends
+}
+
+// The step that led to this instant, and sent `sent`, answers all the triggers before it.
+pub spec fn Instant.answers(self, deadline: Deadline, sent: Size?) -> Bool {
+  match deadline.response {
+    :signal(signal) => sent == signal
+    :condition(condition) => @holds(condition)
+  }
+}
+
+// That step is a trigger, and isn't answered at once. At the start of a run, `before` is none.
+pub spec fn Instant.triggers(self, deadline: Deadline, before: Instant?, sent: Size?) -> Bool {
+  if deadline.response is :condition(response) and @holds(response) { return false }
+  match deadline.trigger {
+    :signal(signal) => sent == signal
+    :condition(condition) =>
+      @holds(condition) and not (before is some(earlier) and earlier.holds(condition))
+  }
+}
+
+pub spec fn is_too_long(waited: Int, scale: Int, deadline: Deadline) -> Bool {
+  waited > deadline.time * scale or (waited == deadline.time * scale and deadline.is_strict)
+}
+
 // The condition reads none but the first `count` clocks.
 pub spec fn reads_first_clocks(condition: Condition, count: Int) -> Bool {
   match condition {
@@ -125,6 +208,12 @@ pub spec fn reads_first_clocks(condition: Condition, count: Int) -> Bool {
     :negation(inner) => reads_first_clocks(inner, count)
     :all(parts) | :any(parts) => every part in parts { reads_first_clocks(part, count) }
   }
+}
+
+pub proof fn ignores_clocks(condition: Condition, first: Instant, second: Instant) {
+  require reads_first_clocks(condition, 0)
+  require first.states == second.states, first.values == second.values
+  claim first.holds(condition) == second.holds(condition)
 }
 
 // What the parser sees to, of those things that the proofs rely on.

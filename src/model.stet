@@ -155,8 +155,16 @@ pub data OutOfRange { variable: Size, value: i128 }
 
 // Makes a step's updates one after another, so each sees those before it.
 pub fn Model.update(self, edit values: [Int], actions: [Action]) {
-  for action in actions {
-    for update in @edge(action).updates {
+  spec whole = meaning.values_after(self, old values, actions)
+  claim if succeeds { whole == values } else { whole is none }
+
+  for i, action in actions {
+    invariant whole == meaning.values_after(self, values, actions[i..])
+
+    spec own = meaning.updated(self, values, meaning.edge_of(self, action).updates)
+    for j, update in @edge(action).updates {
+      invariant own == meaning.updated(self, values, meaning.edge_of(self, action).updates[j..])
+
       variable = @variables[update.variable]
       value = update.value.value(values)
       if not variable.low <= value <= variable.high {

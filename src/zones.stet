@@ -197,6 +197,11 @@ pub spec fn Point.with_reset(self, clock: Int) -> Point {
 }
 
 pub spec fn Point.with_resets(self, clocks: [Size]) -> Point {
+  claim result.scale == @scale, result.moments.size == @moments.size
+  claim every clock, moment in @moments {
+    result.moments[clock] == if any each in clocks { each == clock } { @moments[0] } else { moment }
+  }
+
   last = clocks.last() else return self
   @with_resets(clocks[..clocks.size - 1]).with_reset(last)
 }
