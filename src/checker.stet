@@ -4,6 +4,7 @@ import ./model { Goal, Model, Rule }
 import ./network { Network }
 import ./progress
 import ./replay { Run, TimedStep, Trace }
+import ./runs
 import ./schedule { Leg }
 import ./search { Stage }
 
@@ -14,12 +15,15 @@ pub type Verdict =
   | unfounded  // No run breaks the limit, but the model wasn't shown to be sound.
 
 pub fn check_soundness(model: Model, budget_size: Size) -> Verdict {
+  claim if result is :proved(_) { runs.is_kept(model, :soundness) }
+
   check(model, :soundness, budget_size)
 }
 
 // `soundness` is the verdict on the model itself. A counterexample stands whatever that is.
 pub fn check_limit(model: Model, rule: Rule, soundness: Verdict, budget_size: Size) -> Verdict {
   claim if result is :proved(_) { soundness is :proved(_) }
+  claim if result is :proved(_) { runs.is_kept(model, :limit(rule)) }
 
   verdict = check(model, :limit(rule), budget_size)
   if verdict is :proved(_) and soundness is not :proved(_) { :unfounded } else { verdict }

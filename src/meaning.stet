@@ -107,6 +107,10 @@ pub spec fn Instant.is_broadcast(
   actions: [Action],
   count: Int,
 ) -> Bool {
+  claim if result {
+    actions.size <= max(count, 0) + if sender.machine < count { 0 } else { 1 }
+  }
+
   if count <= 0 { return actions == [sender] }
   machine = count - 1
   if machine == sender.machine or not @is_ready(model, machine, signal) {

@@ -114,13 +114,18 @@ pub fn Network.ceilings_at(self, situation: Situation) -> ceilings.Row {
   row
 }
 
-// The bounds that clocks have to keep for the machines to stay as they are.
-pub fn Network.stay(self, situation: Situation) -> Case {
-  claim every point: Point {
+pub spec fn Network.is_stay(self, bounds: Case, situation: Situation) -> Bool {
+  opaque
+  every point: Point {
     if @fits(point) {
-      all_hold(result, point) == situation.at(point).may_stay(@model)
+      all_hold(bounds, point) == situation.at(point).may_stay(@model)
     }
   }
+}
+
+// The bounds that clocks have to keep for the machines to stay as they are.
+pub fn Network.stay(self, situation: Situation) -> Case {
+  claim @is_stay(result, situation)
 
   var constraints = Case()
   for machine, state in situation.states {

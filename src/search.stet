@@ -2,11 +2,14 @@
 import ./budget { Budget }
 import ./cases { Case, Situation }
 import ./ceilings
-import ./network { Move, Network }
+import ./deadlines
+import ./model { Action }
+import ./network { Move, Network, Outlook }
+import ./runs { Step }
 import ./zone_sets { ZoneSet }
 import ./zones { Point, Zone, all_hold }
 
-part search_proofs
+part search_proofs, search_runs
 
 // A move, with the bounds that hold while the machines wait to take it.
 pub data Stage { stay: Case, move: Move }
@@ -35,6 +38,10 @@ type Search {
   place_numbers: Map<Situation, Size> = Map(),
   queue: Deque<Size> = Deque(),  // Each place is here once for each slot that's still to explore.
 }
+  claim is_faithful(@network, @places)
+  claim every situation, number in @place_numbers {
+    number < @places.size and @places[number].situation == situation
+  }
 
 // The places hold every point that waiting leads to, from this one in this place.
 pub spec fn has_arrived(places: [Place], number: Int, point: Point) -> Bool {
@@ -67,9 +74,10 @@ pub spec fn is_start(point: Point, width: Int) -> Bool {
   point.scale > 0 and point.moments.size == width and point.moments.all(moment => moment == 0)
 }
 
-// Together, the claims say that an exhausted search holds every point that any run of moves and
-// delays can reach, and that none of them is an ending.
+// An exhausted search holds every point that any run of moves and delays can reach, and none of
+// them is an ending. So no run of the model breaks the goal.
 pub fn explore(network: Network, edit budget: Budget) -> Outcome {
+  claim if succeeds and result is :exhausted(_) { runs.is_kept(network.model, network.goal) }
   claim if succeeds and result is :exhausted(places) {
     every point: Point {
       if is_start(point, network.width) { has_arrived(places, 0, point) }
@@ -90,6 +98,8 @@ pub fn explore(network: Network, edit budget: Budget) -> Outcome {
   search.arrive(start, zones.at_zero(network.width), none, edit budget)
   prove is_settled(search.places) by { unfold is_settled(search.places) }
   while search.queue.first() is some(number) {
+    invariant identical(search.network, network), search.places.size > 0
+    invariant network.is_start(search.places[0].situation)
     invariant search.is_queue_right(), is_settled(search.places)
     invariant every point: Point {
       if is_start(point, network.width) { has_arrived(search.places, 0, point) }
@@ -109,6 +119,7 @@ pub fn explore(network: Network, edit budget: Budget) -> Outcome {
   }
 
   proof all_followed(search.places)
+  proof keeps_goal(network, search.places)
   :exhausted(search.places)
 }
 
@@ -147,6 +158,7 @@ fn Search.follow(edit self, node: Node, edit budget: Budget) -> Move? {
 
 fn Search.place_number(edit self, take situation: Situation) -> Size {
   claim @continues(old self)
+  claim result < @places.size, @places[result].situation == old situation
   claim if (old @place_numbers).is_empty() { result == (old @places).size }
 
   if @place_numbers.get(situation) is some(known) { return known }
@@ -165,8 +177,14 @@ fn Search.survey(edit self, place: Size, edit budget: Budget) -> Survey {
   if @places[place].survey is some(known) { return known }
   outlook = @network.outlook(@places[place].situation, edit budget)
   var exits = List<Exit>()
-  for (move, situation) in take outlook.moves {
-    invariant @continues(old self)
+  spec listed = outlook
+  for at, (move, situation) in take outlook.moves {
+    invariant @continues(old self), exits.size == at
+    invariant every k, exit in exits {
+      exit.move == listed.moves[k].0
+        and exit.target < @places.size
+        and @places[exit.target].situation == listed.moves[k].1
+    }
 
     spec before = self
     exits.push(Exit { move, target: @place_number(situation) })
@@ -174,6 +192,7 @@ fn Search.survey(edit self, place: Size, edit budget: Budget) -> Survey {
   }
 
   survey = Survey { exits, endings: outlook.endings }
+  prove records(@places, survey, listed)
   @places[place].survey = survey
   survey
 }

@@ -32,7 +32,8 @@ spec fn grows(earlier: [Place], later: [Place]) -> Bool {
   earlier.size <= later.size
     and (every number in earlier.size..later.size { later[number].explored == 0 })
     and every number in 0..earlier.size {
-      later[number].stay == earlier[number].stay
+      later[number].situation == earlier[number].situation
+        and later[number].stay == earlier[number].stay
         and later[number].explored == earlier[number].explored
         and later[number].zones.follows(earlier[number].zones)
         and (earlier[number].survey is none or later[number].survey == earlier[number].survey)
@@ -41,6 +42,7 @@ spec fn grows(earlier: [Place], later: [Place]) -> Bool {
 
 spec fn Search.continues(self, earlier: Search) -> Bool {
   grows(earlier.places, @places)
+    and identical(@network, earlier.network)
     and (if earlier.is_queue_right() { @is_queue_right() })
     and (if earlier.queue.first() is some(first) { @queue.first() == first })
 }

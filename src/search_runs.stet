@@ -1,0 +1,275 @@
+// Why no run of the model gets outside the places of an exhausted search, or breaks its goal.
+part of search
+
+// Each place's bounds and survey are those that the model gives its situation.
+spec fn is_faithful(network: Network, places: [Place]) -> Bool {
+  every place in places {
+    network.is_stay(place.stay, place.situation)
+      and if place.survey is some(survey) {
+        any outlook: Outlook {
+          network.is_outlook(outlook, place.situation) and records(places, survey, outlook)
+        }
+      }
+  }
+}
+
+spec fn records(places: [Place], survey: Survey, outlook: Outlook) -> Bool {
+  survey.endings == outlook.endings
+    and survey.exits.size == outlook.moves.size
+    and every at, exit in survey.exits {
+      exit.move == outlook.moves[at].0
+        and exit.target < places.size
+        and places[exit.target].situation == outlook.moves[at].1
+    }
+}
+
+spec fn is_exhausted(network: Network, places: [Place]) -> Bool {
+  opaque
+  is_faithful(network, places)
+    and places.size > 0
+    and network.is_start(places[0].situation)
+    and (every point: Point {
+      if is_start(point, network.width) { has_arrived(places, 0, point) }
+    })
+    and every number in 0..places.size, point: Point {
+      if places[number].zones.has(point) { is_followed(places, number, point) }
+    }
+}
+
+// A point that the search has arrived at, in one of its places.
+spec data Spot { number: Int, point: Point }
+
+spec fn is_reached(network: Network, places: [Place], spot: Spot) -> Bool {
+  0 <= spot.number < places.size
+    and network.fits(spot.point)
+    and has_arrived(places, spot.number, spot.point)
+    and places[spot.number].situation.at(spot.point).may_stay(network.model)
+}
+
+spec fn is_end_of(
+  network: Network,
+  places: [Place],
+  spot: Spot,
+  scale: Int,
+  steps: [Step],
+) -> Bool {
+  opaque
+  is_reached(network, places, spot)
+    and spot.point.scale == scale
+    and runs.reached(network.model, scale, steps) == places[spot.number].situation.at(spot.point)
+    and is_timed(network, places[spot.number].situation, network.timed(spot.point), scale, steps)
+}
+
+// A deadline is running just when a trigger is unanswered, and none has waited longer than `timed`.
+spec fn is_timed(
+  network: Network,
+  situation: Situation,
+  timed: Int,
+  scale: Int,
+  steps: [Step],
+) -> Bool {
+  :limit(:deadline(deadline)) = network.goal else return true
+  waits = runs.waits(network.model, deadline, scale, steps)
+  situation.is_waiting == not waits.is_empty() and every waited in waits { 0 <= waited <= timed }
+}
+
+spec fn delayed(spot: Spot, delay: Int) -> Spot {
+  now = spot.point.moments.first() else return spot
+  moments = spot.point.moments.with_item_at(0, now + delay)
+  Spot { number: spot.number, point: Point { moments, scale: spot.point.scale } }
+}
+
+proof fn has_start(network: Network, places: [Place], scale: Int) {
+  require is_exhausted(network, places), scale > 0
+  claim any spot: Spot { is_end_of(network, places, spot, scale, []) }
+
+  point = Point { moments: range_list(0, network.width).map(_ => 0), scale }
+  prove is_start(point, network.width)
+  prove places[0].situation.at(point) == runs.start(network.model, scale)
+  if network.goal is :limit(:deadline(deadline)) {
+    deadlines.ignores_clocks(deadline, places[0].situation, point)
+  }
+
+  prove is_end_of(network, places, Spot { number: 0, point }, scale, [])
+}
+
+proof fn has_delay(network: Network, places: [Place], spot: Spot, delay: Int) {
+  require is_reached(network, places, spot), delay >= 0
+
+  spec situation = places[spot.number].situation
+  spec next = delayed(spot, delay)
+
+  require runs.later(situation.at(spot.point), delay).may_stay(network.model)
+
+  claim situation.at(next.point) == runs.later(situation.at(spot.point), delay)
+  claim network.timed(next.point) == network.timed(spot.point) + delay
+  claim is_reached(network, places, next)
+}
+
+// A spot breaks no limit, and the search has followed each step from it.
+proof fn is_surveyed(network: Network, places: [Place], spot: Spot) {
+  require is_exhausted(network, places), is_reached(network, places, spot)
+  claim not network.is_breach(places[spot.number].situation, spot.point)
+  claim is_followed(places, spot.number, spot.point)
+
+  prove spot.point.is_after(spot.point)
+  prove places[spot.number].zones.has(spot.point)
+}
+
+proof fn has_step(network: Network, places: [Place], spot: Spot, actions: [Action]) {
+  require is_exhausted(network, places), is_reached(network, places, spot)
+
+  spec situation = places[spot.number].situation
+
+  require situation.at(spot.point).can_take(network.model, actions)
+
+  claim if situation.at(spot.point).after(network.model, actions) is none {
+    network.goal is not :soundness
+  } else {
+    any next: Spot {
+      is_reached(network, places, next)
+        and network.leads_to(
+          situation,
+          spot.point,
+          actions,
+          places[next.number].situation,
+          next.point,
+        )
+    }
+  }
+
+  is_surveyed(network, places, spot)
+  prove actions.size <= situation.states.size
+  survey = places[spot.number].survey else return
+  prove every outlook: Outlook {
+    if network.is_outlook(outlook, situation) {
+      network.covers(outlook, situation, spot.point, actions)
+    }
+  }
+
+  prove every exit in survey.exits {
+    next = Spot { number: exit.target, point: spot.point.with_resets(exit.move.resets) }
+    if all_hold(exit.move.guard, spot.point)
+        and exit.target < places.size
+        and network.leads_to(
+          situation,
+          spot.point,
+          actions,
+          places[exit.target].situation,
+          next.point,
+        ) {
+      is_reached(network, places, next)
+    }
+  }
+}
+
+proof fn keeps_time(
+  network: Network,
+  situation: Situation,
+  point: Point,
+  target: Situation,
+  landing: Point,
+  steps: [Step],
+) {
+  require steps.size > 0
+
+  spec last = steps[steps.size - 1]
+  spec earlier = steps[..steps.size - 1]
+
+  require not last.actions.is_empty(), last.delay >= 0
+  require runs.reached(network.model, point.scale, earlier) is some(before)
+    and runs.later(before, last.delay) == situation.at(point)
+  require runs.reached(network.model, point.scale, steps) == target.at(landing)
+  require network.leads_to(situation, point, last.actions, target, landing)
+  require is_timed(network, situation, network.timed(point) - last.delay, point.scale, earlier)
+
+  claim is_timed(network, target, network.timed(landing), point.scale, steps)
+}
+
+proof fn has_one_more(network: Network, places: [Place], spot: Spot, scale: Int, steps: [Step]) {
+  require is_exhausted(network, places), steps.size > 0
+  require is_end_of(network, places, spot, scale, steps[..steps.size - 1])
+  require runs.is_possible(network.model, scale, steps)
+  claim if runs.reached(network.model, scale, steps) is none {
+    network.goal is not :soundness
+  } else {
+    any next: Spot { is_end_of(network, places, next, scale, steps) }
+  }
+
+  last = steps[steps.size - 1]
+  waited = delayed(spot, last.delay)
+  has_delay(network, places, spot, last.delay)
+  if last.actions.is_empty() {
+    prove is_end_of(network, places, waited, scale, steps)
+  } else {
+    has_step(network, places, waited, last.actions)
+    prove every next: Spot {
+      if is_reached(network, places, next)
+          and network.leads_to(
+            places[spot.number].situation,
+            waited.point,
+            last.actions,
+            places[next.number].situation,
+            next.point,
+          ) {
+        is_end_of(network, places, next, scale, steps)
+      }
+    } by {
+      keeps_time(
+        network,
+        places[spot.number].situation,
+        waited.point,
+        places[next.number].situation,
+        next.point,
+        steps,
+      )
+    }
+  }
+}
+
+proof fn has_run(network: Network, places: [Place], scale: Int, steps: [Step]) {
+  require is_exhausted(network, places), scale > 0, runs.is_possible(network.model, scale, steps)
+  claim if runs.reached(network.model, scale, steps) is none {
+    network.goal is not :soundness
+  } else {
+    any spot: Spot { is_end_of(network, places, spot, scale, steps) }
+  }
+
+  decreases steps.size
+
+  if steps.is_empty() {
+    has_start(network, places, scale)
+  } else {
+    earlier = steps[..steps.size - 1]
+    has_run(network, places, scale, earlier)
+    prove every spot: Spot {
+      if is_end_of(network, places, spot, scale, earlier) {
+        if runs.reached(network.model, scale, steps) is none {
+          network.goal is not :soundness
+        } else {
+          any next: Spot { is_end_of(network, places, next, scale, steps) }
+        }
+      }
+    } by {
+      has_one_more(network, places, spot, scale, steps)
+    }
+  }
+}
+
+proof fn keeps_goal(network: Network, places: [Place]) {
+  require is_exhausted(network, places)
+  claim runs.is_kept(network.model, network.goal)
+
+  prove every run: runs.Run { not runs.breaks(network.model, network.goal, run) } by {
+    if run.scale > 0 and runs.is_possible(network.model, run.scale, run.steps) {
+      has_run(network, places, run.scale, run.steps)
+      prove every spot: Spot {
+        if is_end_of(network, places, spot, run.scale, run.steps) {
+          not runs.breaks(network.model, network.goal, run)
+        }
+      } by {
+        is_surveyed(network, places, spot)
+      }
+    }
+  }
+}
