@@ -16,6 +16,7 @@ pub type Verdict =
 
 pub fn check_soundness(model: Model, budget_size: Size) -> Verdict {
   claim if result is :proved(_) { runs.is_kept(model, :soundness) }
+  claim if result is :broken(trace) { trace.is_true(model, :soundness) }
 
   check(model, :soundness, budget_size)
 }
@@ -24,6 +25,7 @@ pub fn check_soundness(model: Model, budget_size: Size) -> Verdict {
 pub fn check_limit(model: Model, rule: Rule, soundness: Verdict, budget_size: Size) -> Verdict {
   claim if result is :proved(_) { soundness is :proved(_) }
   claim if result is :proved(_) { runs.is_kept(model, :limit(rule)) }
+  claim if result is :broken(trace) { trace.is_true(model, :limit(rule)) }
 
   verdict = check(model, :limit(rule), budget_size)
   if verdict is :proved(_) and soundness is not :proved(_) { :unfounded } else { verdict }
@@ -59,6 +61,8 @@ fn decide(network: Network, edit budget: Budget) -> Verdict {
 
 // Widening only adds points that behave like real ones, so every path that's found has delays.
 fn trace_of(network: Network, path: [Stage]) -> Trace {
+  claim result.is_true(network.model, network.goal)
+
   legs = path.map(stage => {
     Leg { constraints: stage.stay + stage.move.guard, resets: stage.move.resets }
   })

@@ -111,6 +111,10 @@ pub spec fn Instant.is_broadcast(
     actions.size <= max(count, 0) + if sender.machine < count { 0 } else { 1 }
   }
 
+  claim if result {
+    every action in actions { action == sender or @is_enabled(model, action) }
+  }
+
   if count <= 0 { return actions == [sender] }
   machine = count - 1
   if machine == sender.machine or not @is_ready(model, machine, signal) {

@@ -1,6 +1,10 @@
 // Plays a run on exact clock values, straight from the model. It knows nothing of zones or bounds,
 // so it's a second opinion on every counterexample, and it's the only way to make a Trace.
+import ./meaning { Instant }
 import ./model { Action, ClockTest, Condition, Deadline, Edge, Goal, Model, OutOfRange }
+import ./runs { Step }
+
+part replay_proofs
 
 // Times in a run are in ticks with `places` decimal places. Only the last step may have no actions.
 pub data Run { places: Size, steps: List<TimedStep> }
@@ -30,20 +34,84 @@ type Player {
   unanswered: List<i128> = [],  // When each trigger came that has had no response.
   trigger_held: Bool = false,
 }
+  claim @scale > 0, @now.states.size == @model.machines.size
+
+pub spec fn exact(run: Run) -> runs.Run {
+  runs.Run {
+    scale: 10.power(run.places),
+    steps: run.steps.map(step => Step { delay: step.delay, actions: step.actions }),
+  }
+}
+
+pub spec fn instant_of(snapshot: Snapshot, scale: Int) -> Instant {
+  Instant {
+    states: snapshot.states,
+    values: snapshot.values,
+    clocks: snapshot.clocks.map(clock => Int(clock)),
+    scale,
+  }
+}
+
+// The trace is a run of the model that breaks the goal, and it ends as it says. Where time stops,
+// it's a run after which the machines can't wait for another tick.
+pub spec fn Trace.is_true(self, model: Model, goal: Goal) -> Bool {
+  opaque
+  run = exact(@run)
+  end = instant_of(@end, run.scale)
+  is_there = runs.reached(model, run.scale, run.steps) == end
+  is_broken = runs.breaks(model, goal, run)
+  match @finding {
+    :forbidden => is_broken and goal is :limit(:forbid(_)) and is_there
+    :missed(deadline, waited) => is_broken
+      and goal == :limit(:deadline(deadline))
+      and is_there
+      and runs.waits(model, deadline, run.scale, run.steps).first() == waited
+    :late_arrival(_) | :out_of_range(_) => is_broken and goal is :soundness
+    :time_stops(_) =>
+      goal is :soundness and is_there and not runs.later(end, run.scale).may_stay(model)
+  }
+}
 
 pub fn confirm(model: Model, goal: Goal, take run: Run) -> Trace {
+  proved require meaning.is_well_formed(model), meaning.suits(goal, model)
+  claim if succeeds { result.run == old run and result.is_true(model, goal) }
+  claim if runs.breaks(model, goal, exact(old run)) { succeeds }
+
+  spec steps = exact(run).steps
   var player = Player.new(model, run.places)
   player.watch(goal, sent: none)
-  for step in run.steps {
-    if player.fault() is not none { fail Flaw.bad_step }
-    player.wait(step.delay)
-    [first, ..] = step.actions else continue
-    player.act(step.actions)
-    player.watch(goal, sent: model.edge(first).sends)
+  for at, step in run.steps {
+    invariant identical(player.model, model), player.scale == exact(run).scale
+    invariant player.has_played(goal, steps[..at])
+
+    proof runs.begins_possibly(model, player.scale, steps, at + 1)
+    player.play(goal, step, proof_only(steps[..=at]))
   }
 
+  prove player.has_played(goal, steps)
   finding = player.finding(goal) else fail Flaw.nothing_wrong
   Trace { run, end: player.now, finding }
+}
+
+fn Player.play(edit self, goal: Goal, step: TimedStep, steps: ProofOnly<List<Step>>) {
+  proved require meaning.suits(goal, @model)
+  proved require steps.last() is some(last)
+    and last.delay == step.delay
+    and last.actions == step.actions
+  proved require @has_played(goal, steps[..steps.size - 1])
+  claim identical(@model, old @model), @scale == old @scale
+  claim succeeds == runs.is_possible(@model, @scale, steps)
+  claim if succeeds { @has_played(goal, steps) }
+
+  if @fault() is not none { fail Flaw.bad_step }
+  @wait(step.delay)
+  proof if goal is :limit(:deadline(deadline)) and deadline.trigger is :condition(condition) {
+    meaning.ignores_clocks(condition, (old self).instant(), @instant())
+  }
+
+  [first, ..] = step.actions else return
+  @act(step.actions)
+  @watch(goal, sent: @model.edge(first).sends)
 }
 
 fn Player.finding(self, goal: Goal) -> Finding? {
@@ -62,6 +130,16 @@ fn Player.finding(self, goal: Goal) -> Finding? {
 
 // Notes what the last step, or the start, did about a deadline.
 fn Player.watch(edit self, goal: Goal, sent: Size?) {
+  claim identical(self, Player { ..old self, unanswered: @unanswered, trigger_held: @trigger_held })
+  claim if goal is :limit(:deadline(deadline)) {
+    now = @instant()
+    is_old_news = deadline.trigger is :condition(_) and old @trigger_held
+    @remembers(deadline)
+      and @waits()
+        == (if now.answers(deadline, sent) { [] } else { (old self).waits() })
+          + if now.triggers(deadline, none, sent) and not is_old_news { [0] } else { [] }
+  }
+
   :limit(:deadline(deadline)) = goal else return
   if deadline.response is :signal(signal) and sent == signal { @unanswered.clear() }
   match deadline.trigger {
@@ -78,6 +156,9 @@ fn Player.watch(edit self, goal: Goal, sent: Size?) {
 // A machine that can't wait for another tick. It takes a search to show that no steps would free
 // it, so a replay confirms only this much of a claim that time stops.
 fn Player.standstill(self) -> Finding? {
+  claim (result is none) == runs.later(@instant(), @scale).may_stay(@model)
+  claim result is none | some(:time_stops(_))
+
   var later = copy self
   for edit clock in later.now.clocks { clock += @scale }
   :time_stops(try later.overstayer())
@@ -85,11 +166,15 @@ fn Player.standstill(self) -> Finding? {
 
 // What's wrong with the model, if the last step showed anything.
 fn Player.fault(self) -> Finding? {
+  claim (result is not none) == @is_faulty()
+
   if @bad_update is some(update) { return :out_of_range(update) }
   :late_arrival(try @overstayer())
 }
 
 fn Player.new(model: Model, places: Size) -> Player {
+  claim result.instant() == runs.start(model, 10.power(places))
+
   Player {
     model,
     scale: 10.pow(places),
@@ -103,38 +188,85 @@ fn Player.new(model: Model, places: Size) -> Player {
 
 // A stay only has upper bounds, so one that holds after a delay has held throughout.
 fn Player.wait(edit self, delay: i128) {
+  claim identical(self, Player { ..old self, now: @now, time: @time })
+  claim @instant() == runs.later((old self).instant(), delay)
+  claim @waits() == (old self).waits().map(waited => waited + delay)
+  claim succeeds == (delay >= 0 and @instant().may_stay(@model))
+
   @time += delay
   for edit clock in @now.clocks { clock += delay }
   if delay < 0 or @overstayer() is not none { fail Flaw.bad_delay }
 }
 
 fn Player.act(edit self, actions: [Action]) {
+  claim identical(self, Player { ..old self, now: @now, bad_update: @bad_update })
+  claim succeeds == (old self).instant().can_take(@model, actions)
+  claim if succeeds and old @bad_update is none {
+    (old self).instant().after(@model, actions)
+      == if @is_faulty() { none } else { some(@instant()) }
+  }
+
   if not @is_possible(actions) { fail Flaw.bad_step }
-  for action in actions {
+  for at, action in actions {
+    invariant @now.states == meaning.states_after(@model, old @now.states, actions[..at])
+    invariant @now.clocks.size == (old @now.clocks).size
+    invariant every clock, was in old @now.clocks {
+      @now.clocks[clock] == if meaning.is_reset(@model, actions[..at], clock) { 0 } else { was }
+    }
+
     edge = @model.edge(action)
     @now.states[action.machine] = edge.to
-    for clock in edge.resets { @now.clocks[clock] = 0 }
+    reset(edit @now.clocks, edge.resets)
   }
+
+  prove @instant().clocks == meaning.clocks_after(@model, (old self).instant().clocks, actions)
 
   @model.update(edit @now.values, actions) catch update { @bad_update = update }
 }
 
+fn reset(edit clocks: [i128], resets: [Size]) {
+  claim every at, was in old clocks {
+    clocks[at] == if resets.has(at) { 0 } else { was }
+  }
+
+  for clock in resets { clocks[clock] = 0 }
+}
+
 // Every machine that's ready for the signal has to take one edge that receives it.
 fn Player.is_possible(self, actions: [Action]) -> Bool {
+  claim result == @instant().can_take(@model, actions)
+
   [first, ..] = actions else return false
   if not actions.all(action => @is_enabled(action.machine, @model.edge(action))) { return false }
   if @model.edge(first).receives is not none { return false }
   signal = @model.edge(first).sends else return actions.size == 1
 
   var ready = List<Size>()
-  for index, machine in @model.machines {
-    is_ready = machine.edges.any(edge => edge.receives == signal and @is_enabled(index, edge))
-    if is_ready and index != first.machine { ready.push(index) }
+  for index in 0..@model.machines.size {
+    invariant ready == listeners(@instant(), @model, first.machine, signal, index)
+
+    if @is_ready(index, signal) and index != first.machine { ready.push(index) }
   }
+
+  proof is_heard(@instant(), @model, first, signal, actions, @model.machines.size)
 
   receivers = actions[1..]
   receivers.map(action => action.machine) == ready
     and receivers.all(action => @model.edge(action).receives == signal)
+}
+
+fn Player.is_ready(self, machine: Size, signal: Size) -> Bool {
+  claim result == @instant().is_ready(@model, machine, signal)
+
+  edges = @model.machines[machine].edges
+  prove every at, edge in edges {
+    @instant().can_receive(@model, Action { machine, edge: at }, signal)
+      == (edge.receives == signal
+        and @now.states[machine] == edge.from
+        and @instant().holds(edge.guard))
+  }
+
+  edges.any(edge => edge.receives == signal and @is_enabled(machine, edge))
 }
 
 fn Player.is_enabled(self, machine: Size, edge: Edge) -> Bool {
@@ -143,6 +275,8 @@ fn Player.is_enabled(self, machine: Size, edge: Edge) -> Bool {
 
 // A machine that's in a state for longer than it may be.
 fn Player.overstayer(self) -> Size? {
+  claim (result is none) == @instant().may_stay(@model)
+
   for index, machine in @model.machines {
     if not machine.states[@now.states[index]].stay.all(test => @passes(test)) { return index }
   }
@@ -151,6 +285,8 @@ fn Player.overstayer(self) -> Size? {
 }
 
 fn Player.holds(self, condition: Condition) -> Bool {
+  claim result == @instant().holds(condition)
+
   match condition {
     :in_state(machine, state) => @now.states[machine] == state
     :clock(test) => @passes(test)
@@ -163,5 +299,7 @@ fn Player.holds(self, condition: Condition) -> Bool {
 }
 
 fn Player.passes(self, test: ClockTest) -> Bool {
+  claim result == @instant().passes(test)
+
   test.relation.holds(@now.clocks[test.clock], @scale * test.time)
 }

@@ -65,6 +65,8 @@ pub spec fn later(now: Instant, delay: Int) -> Instant {
 
 // How long each trigger that's still unanswered has waited, from the oldest to the newest.
 pub spec fn waits(model: Model, deadline: Deadline, scale: Int, steps: [Step]) -> [Int] {
+  claim every waited in result { 0 <= waited <= result[0] }
+
   now = reached(model, scale, steps) else return []
   last = steps.last() else return if now.triggers(deadline, none, none) { [0] } else { [] }
   earlier = steps[..steps.size - 1]
@@ -74,4 +76,14 @@ pub spec fn waits(model: Model, deadline: Deadline, scale: Int, steps: [Step]) -
   sent = signal_of(model, last.actions)
   (if now.answers(deadline, sent) { [] } else { older })
     + if now.triggers(deadline, later(before, last.delay), sent) { [0] } else { [] }
+}
+
+pub proof fn begins_possibly(model: Model, scale: Int, steps: [Step], count: Int) {
+  require 0 <= count <= steps.size
+  claim if is_possible(model, scale, steps) { is_possible(model, scale, steps[..count]) }
+  decreases steps.size
+
+  if count < steps.size {
+    begins_possibly(model, scale, steps[..steps.size - 1], count)
+  }
 }
