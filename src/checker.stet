@@ -15,8 +15,19 @@ pub type Verdict =
   | unfounded  // No run breaks the limit, but the model wasn't shown to be sound.
 
 pub fn check_soundness(model: Model, budget_size: Size) -> Verdict {
-  claim if result is :proved(_) { runs.is_kept(model, :soundness) }
+  claim if result is :proved(_) {
+    runs.is_kept(model, :soundness) and Budget.spend never failed
+  }
+
   claim if result is :broken(trace) { trace.is_true(model, :soundness) }
+
+  // A model is sound only if all that the search reached was looked at for stopped time, in vain.
+  claim if result is :proved(_) { last progress.find_stop returned none }
+  claim before progress.find_stop(places, stopwatch, _) {
+    last search.explore returned :exhausted(all)
+      and identical(places, all)
+      and stopwatch == model.clocks.size + 1
+  }
 
   check(model, :soundness, budget_size)
 }
@@ -24,7 +35,10 @@ pub fn check_soundness(model: Model, budget_size: Size) -> Verdict {
 // `soundness` is the verdict on the model itself. A counterexample stands whatever that is.
 pub fn check_limit(model: Model, rule: Rule, soundness: Verdict, budget_size: Size) -> Verdict {
   claim if result is :proved(_) { soundness is :proved(_) }
-  claim if result is :proved(_) { runs.is_kept(model, :limit(rule)) }
+  claim if result is :proved(_) {
+    runs.is_kept(model, :limit(rule)) and Budget.spend never failed
+  }
+
   claim if result is :broken(trace) { trace.is_true(model, :limit(rule)) }
 
   verdict = check(model, :limit(rule), budget_size)

@@ -3,10 +3,12 @@ import cli
 import io
 import scan
 import system
+import ./budget
 import ./checker { Verdict }
 import ./model { Limit, Model }
 import ./parser
 import ./report
+import ./runs
 
 // Proves the timing limits of a model, or prints the steps and delays that break them.
 data Options {
@@ -51,6 +53,16 @@ fn read_model(file: cli.File) -> Model {
 }
 
 fn chosen_limits(model: Model, names: [Text]) -> List<Limit> {
+  claim succeeds == every name in names {
+    any limit in model.limits { limit.name == name }
+  }
+
+  claim if succeeds {
+    every limit: Limit {
+      result.has(limit) == (model.limits.has(limit) and (names.is_empty() or names.has(limit.name)))
+    }
+  }
+
   for name in names {
     if not model.limits.any(limit => limit.name == name) {
       fail Trouble { message: "the model has no limit '{name}'" }
@@ -66,14 +78,59 @@ fn print(text: Str) {
   }
 }
 
-fn run(options: Options) -> Standing {
-  model = read_model(options.model)
-  limits = chosen_limits(model, options.limit)
-  soundness = checker.check_soundness(model, options.budget)
+// No run of the model takes a faulty step, or breaks a limit that was asked for.
+spec fn is_all_kept(model: Model, names: [Text]) -> Bool {
+  runs.is_kept(model, :soundness)
+    and (every name in names {
+      any limit in model.limits { limit.name == name }
+    })
+    and every limit in model.limits {
+      if names.is_empty() or names.has(limit.name) { runs.is_kept(model, :limit(limit.rule)) }
+    }
+}
+
+spec fn is_limit_kept(model: Model, name: Str) -> Bool {
+  opaque
+  any limit in model.limits {
+    limit.name == name and runs.is_kept(model, :limit(limit.rule))
+  }
+}
+
+fn check_all(model: Model, names: [Text], budget_size: Size) -> Standing {
+  claim if succeeds and result is :proved { is_all_kept(model, names) }
+  claim if succeeds and result is :proved { checker.check_soundness returned :proved(_) }
+  claim if succeeds and result is :proved { budget.Budget.spend never failed }
+  claim if succeeds {
+    (result is :broken)
+      == (checker.check_soundness returned :broken(_) or checker.check_limit returned :broken(_))
+  }
+
+  claim before report.soundness_text(_, verdict) {
+    if verdict is :proved(_) { checker.check_soundness returned :proved(_) }
+  }
+
+  // A proof is printed only for a sound model, and under the name of the limit that it's about.
+  claim before report.verdict_text(_, name, verdict) {
+    if verdict is :proved(_) {
+      checker.check_soundness returned :proved(_) and is_limit_kept(model, name)
+    }
+  }
+
+  limits = chosen_limits(model, names)
+  soundness = checker.check_soundness(model, budget_size)
   print(report.soundness_text(model, soundness))
   var standing = Standing.proved.with_verdict(soundness)
-  for limit in limits {
-    verdict = checker.check_limit(model, limit.rule, soundness, options.budget)
+  for at, limit in limits {
+    invariant if standing is :proved {
+      soundness is :proved(_) and budget.Budget.spend never failed
+    }
+
+    invariant if standing is :proved {
+      every each in limits[..at] { runs.is_kept(model, :limit(each.rule)) }
+    }
+
+    verdict = checker.check_limit(model, limit.rule, soundness, budget_size)
+    prove if verdict is :proved(_) { is_limit_kept(model, limit.name) }
     print(report.verdict_text(model, limit.name, verdict))
     standing = standing.with_verdict(verdict)
   }
@@ -81,7 +138,21 @@ fn run(options: Options) -> Standing {
   standing
 }
 
+fn run(options: Options) -> Standing {
+  claim if succeeds and result is :proved {
+    last read_model returned model and is_all_kept(model, options.limit)
+  }
+
+  check_all(read_model(options.model), options.limit, options.budget)
+}
+
 fn main() -> u8 {
+  // Only --help exits with 0 without a check.
+  claim if result == 0 { cli.read<Options> failed _ or run returned :proved }
+  claim if run returned :proved { result == 0 }
+  claim if run returned :broken { result == 1 }
+  claim if run returned :undecided { result == 3 }
+
   options = cli.read<Options>("ontime") catch e { return cli.report(e) }
   standing = run(options) catch trouble {
     return io.report(trouble_code, "ontime: {system.unquoted_line(trouble.message)}")

@@ -6,6 +6,8 @@ import ./replay { Trace }
 import ./times { seconds_text }
 
 pub fn soundness_text(model: Model, verdict: Verdict) -> Text {
+  claim result.starts_with("the model is sound") == (verdict is :proved(_))
+
   match verdict {
     :proved(_) => "the model is sound\n"
     :broken(trace) => "FAULT in the model\n{trace_text(model, trace)}"
@@ -14,6 +16,8 @@ pub fn soundness_text(model: Model, verdict: Verdict) -> Text {
 }
 
 pub fn verdict_text(model: Model, name: Str, verdict: Verdict) -> Text {
+  claim result.starts_with("proved") == (verdict is :proved(_))
+
   match verdict {
     :proved(false) => "proved: {name}\n"
     :proved(true) => "proved: {name} (but its trigger never comes, or is always answered already)\n"
