@@ -92,35 +92,46 @@ pub fn explore(network: Network, edit budget: Budget) -> Outcome {
 
   claim if succeeds { Budget.spend never failed }
 
-  var search = Search { network }
-  start = search.place_number(network.start(edit budget))
-  prove start == 0
-  search.arrive(start, zones.at_zero(network.width), none, edit budget)
-  prove is_settled(search.places) by { unfold is_settled(search.places) }
+  var search = Search(network, edit budget)
   while search.queue.first() is some(number) {
-    invariant identical(search.network, network), search.places.size > 0
-    invariant network.is_start(search.places[0].situation)
-    invariant search.is_queue_right(), is_settled(search.places)
-    invariant every point: Point {
-      if is_start(point, network.width) { has_arrived(search.places, 0, point) }
-    }
+    invariant identical(search.network, network), search.is_under_way()
 
-    spec before = search.places
+    spec before = search
     node = Node { place: number, slot: search.places[number].explored }
     if search.follow(node, edit budget) is some(ending) {
       return :found(path_to(search.places, node, ending))
     }
 
-    proof stays_settled(before, search.places)
-    spec followed = search.places
-    _ = search.queue.pop_front()
-    search.places[number].explored += 1
-    proof settles_one_more(followed, search.places, number)
+    proof stays_under_way(before, search)
+    prove search.queue.first() == number
+    prove search.places[number].explored == node.slot
+    search.mark_explored(number)
   }
 
-  proof all_followed(search.places)
+  proof ends_exhausted(search)
   proof keeps_goal(network, search.places)
   :exhausted(search.places)
+}
+
+fn Search.new(network: Network, edit budget: Budget) -> Search {
+  claim if succeeds { identical(result.network, network) and result.is_under_way() }
+
+  var search = Search { network }
+  start = search.place_number(network.start(edit budget))
+  prove start == 0
+  search.arrive(start, zones.at_zero(network.width), none, edit budget)
+  prove is_settled(search.places) by { unfold is_settled(search.places) }
+  search
+}
+
+fn Search.mark_explored(edit self, number: Size) {
+  proved require @is_under_way(), @queue.first() == number, number < @places.size
+  proved require is_slot_followed(@places, number, @places[number].explored)
+  claim @is_under_way(), identical(@network, old @network)
+
+  _ = @queue.pop_front()
+  @places[number].explored += 1
+  proof settles_one_more(old @places, @places, number)
 }
 
 // Takes every move from a node's zone, unless it can end a counterexample, which it then returns.

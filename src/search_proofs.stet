@@ -47,6 +47,39 @@ spec fn Search.continues(self, earlier: Search) -> Bool {
     and (if earlier.queue.first() is some(first) { @queue.first() == first })
 }
 
+// What holds each time that a node has been explored.
+spec fn Search.is_under_way(self) -> Bool {
+  opaque
+  @places.size > 0
+    and @network.is_start(@places[0].situation)
+    and @is_queue_right()
+    and is_settled(@places)
+    and every point: Point {
+      if is_start(point, @network.width) { has_arrived(@places, 0, point) }
+    }
+}
+
+proof fn stays_under_way(earlier: Search, later: Search) {
+  require earlier.is_under_way(), later.continues(earlier)
+  claim later.is_under_way()
+
+  stays_settled(earlier.places, later.places)
+}
+
+proof fn ends_exhausted(search: Search) {
+  require search.is_under_way(), search.queue.is_empty()
+  claim is_exhausted(search.network, search.places)
+  claim every point: Point {
+    if is_start(point, search.network.width) { has_arrived(search.places, 0, point) }
+  }
+
+  claim every number in 0..search.places.size, point: Point {
+    if search.places[number].zones.has(point) { is_followed(search.places, number, point) }
+  }
+
+  all_followed(search.places)
+}
+
 proof fn continues_twice(first: Search, second: Search, third: Search) {
   require second.continues(first), third.continues(second)
   claim third.continues(first)
