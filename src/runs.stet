@@ -51,7 +51,7 @@ pub spec fn start(model: Model, scale: Int) -> Instant {
   }
 }
 
-// A `while` only has upper bounds, so one that holds after a delay has held throughout.
+// A `while` that holds after a delay has held throughout, as `stays_throughout` shows.
 pub spec fn allows(model: Model, before: Instant, step: Step) -> Bool {
   now = later(before, step.delay)
   step.delay >= 0
@@ -86,4 +86,57 @@ pub proof fn begins_possibly(model: Model, scale: Int, steps: [Step], count: Int
   if count < steps.size {
     begins_possibly(model, scale, steps[..steps.size - 1], count)
   }
+}
+
+// The harm that a deadline is there to prevent, put without `waits`. If step `at` sends the
+// trigger, and nothing after it is a response, then the time since that step is still in bounds,
+// however many other triggers came before or since.
+pub proof fn no_response_is_late(model: Model, deadline: Deadline, run: Run, at: Int) {
+  require is_kept(model, :limit(:deadline(deadline))), run.scale > 0
+  require is_unanswered(model, deadline, run.scale, run.steps, at)
+
+  spec since = run.steps[at + 1..].sum(step => step.delay)
+  claim since <= deadline.time * run.scale
+  claim if deadline.is_strict { since < deadline.time * run.scale }
+
+  is_still_waiting(model, deadline, run.scale, run.steps, at)
+  prove not breaks(model, :limit(:deadline(deadline)), run)
+}
+
+spec fn is_unanswered(
+  model: Model,
+  deadline: Deadline,
+  scale: Int,
+  steps: [Step],
+  at: Int,
+) -> Bool {
+  0 <= at < steps.size
+    and deadline.trigger is :signal(trigger)
+    and signal_of(model, steps[at].actions) == trigger
+    and every count in at + 1..=steps.size {
+      reached(model, scale, steps[..count]) is some(now)
+        and not now.answers(
+          deadline,
+          if count > at + 1 { signal_of(model, steps[count - 1].actions) } else { none },
+        )
+    }
+}
+
+proof fn is_still_waiting(model: Model, deadline: Deadline, scale: Int, steps: [Step], at: Int) {
+  require is_unanswered(model, deadline, scale, steps, at)
+  claim reached(model, scale, steps) is not none
+  claim waits(model, deadline, scale, steps).has(steps[at + 1..].sum(step => step.delay))
+  decreases steps.size
+
+  prove steps[..steps.size] == steps
+
+  if at + 1 < steps.size {
+    is_still_waiting(model, deadline, scale, steps[..steps.size - 1], at)
+  }
+}
+
+// No `while` turns false partway through a delay.
+pub proof fn stays_throughout(model: Model, before: Instant, step: Step, elapsed: Int) {
+  require meaning.is_well_formed(model), allows(model, before, step), 0 <= elapsed <= step.delay
+  claim later(before, elapsed).may_stay(model)
 }
