@@ -19,3 +19,10 @@ test "a ceiling reaches back as far as the clock's last reset" {
   watched = ClockTest { clock: 0, relation: :equal, time: 0 }
   expect Ceilings(parsed, 3, [watched]).at([0, 1]) == [none, 0, 5]
 }
+
+test "a ceiling reaches back along a chain of edges, in whatever order they're written" {
+  edges = each("a -> b b -> c c -> d", "c -> d b -> c a -> b", "b -> c a -> b c -> d")
+  parsed =
+    parser.parse("machine M \{ clock t state a state b state c state d while t <= 4us {edges} }")
+  expect Ceilings(parsed, 2, []).at([0]) == [none, 4]
+}

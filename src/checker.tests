@@ -100,6 +100,27 @@ test "time stops if a machine has to leave and can't" {
   expect soundness_with("state a while t <= 2s state b a -> b when t < 1s") == "2s"
 }
 
+test "time stops once the only way out has closed again" {
+  guard = each("t >= 1s and t <= 2s", "t <= 2s and t >= 1s")
+  expect soundness_with("state a while t <= 5s state b a -> b when {guard}") == "5s"
+}
+
+test "time stops though only one of the ways into a state leads there" {
+  (first, second) = each(("0s", "3s"), ("3s", "0s"))
+  expect soundness_with("""
+    state a state b while t <= 2s state c
+    a -> b when u == {first} reset t
+    a -> b when u == {second} reset t
+    b -> c when u <= 2s
+    """)
+    == "3s 2s"
+}
+
+test "a trace waits for as long as it takes for time to stop" {
+  expect soundness_with("state a state b while t <= 0s state c a -> b reset t b -> c when u <= 2s")
+    == "2.001s 0s"
+}
+
 test "time stops if a machine can only go round in circles" {
   expect soundness_with("state a while t <= 2s a -> a when t == 2s") == "2s"
   expect soundness_with("state a while t <= 2s a -> a when t == 2s reset t") == "proved"
@@ -251,4 +272,27 @@ test "so do those on a fixed set of models, which has plenty of each outcome" {
   }
 
   expect counts.size == 9 and counts.values().all(count => count >= 10)
+}
+
+// Returns whether time stops.
+fn compare_stopping(seed: Int) -> Bool {
+  cramped = random_models.cramped_model(seed)
+  stops = regions.can_stop_time(cramped)
+  soundness = check_soundness(cramped, 100_000)
+  expect_verdict(soundness, stops, "soundness of\n{model_text.text_of(cramped)}")
+  if soundness is :broken(trace) {
+    expect regions.has_time_stopped(cramped, trace.end, 10.pow(trace.run.places))
+  }
+
+  stops
+}
+
+test "time stops in a cramped model just when the plain checker says so" (seed: Int) {
+  _ = compare_stopping(seed)
+}
+
+test "so it does in a fixed set of those, which has plenty of each outcome" {
+  set_time_limit(120s)
+  stopping = List.filled_by(10_000, seed => compare_stopping(seed)).count(stops => stops)
+  expect 3000 <= stopping <= 7000
 }

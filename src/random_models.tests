@@ -37,6 +37,26 @@ pub fn random_model(seed: Int, unit: Int = 1) -> Model {
   made
 }
 
+// One machine that has no faulty step, but whose edges have narrow guards. So whether time can stop
+// in it turns on fine points.
+pub fn cramped_model(seed: Int) -> Model {
+  var maker = Maker { rng: random.new(seed), unit: 1, machines: 1, owners: [0, 0] }
+  var machine = maker.machine(0)
+  machine.edges.clear()
+  for at in 0..6 + maker.rng.below(4) {
+    var edge = Edge { line: 0, from: at % 3, to: maker.rng.below(3) }
+    edge.guard = :all([:clock(maker.clock_test(0)), :clock(maker.clock_test(0))])
+    for clock in 0..2 {
+      is_bounded = machine.states[edge.to].stay.any(test => test.clock == clock)
+      if is_bounded or maker.rng.chance(0.3) { edge.resets.push(clock) }
+    }
+
+    machine.edges.push(edge)
+  }
+
+  Model { clocks: ["M0.t0", "M0.t1"], signals: ["p"], machines: [machine] }
+}
+
 fn Maker.pick<T: Copy>(edit self, choices: [T]) -> T { choices[@rng.below(choices.size)] }
 
 fn Maker.time(edit self, least: Int, most: Int = longest_time) -> Ticks {
@@ -137,9 +157,12 @@ fn Maker.condition(edit self, machine: Int?) -> Condition {
     2 => :negation(@condition(machine))
     3 => @state_test()
     4 => @value_test()
-    else =>
-      :clock(ClockTest { clock: @clock(machine), relation: @pick(Relation.all), time: @time(0) })
+    else => :clock(@clock_test(machine))
   }
+}
+
+fn Maker.clock_test(edit self, machine: Int?) -> ClockTest {
+  ClockTest { clock: @clock(machine), relation: @pick(Relation.all), time: @time(0) }
 }
 
 fn Maker.parts(edit self, machine: Int?) -> List<Condition> {
