@@ -167,6 +167,81 @@ test "a variable that leaves its range is a fault" with scenarios {
   })
 }
 
+test "delays finer than a microsecond are printed exactly" with scenarios {
+  text = """
+    signal unused, go, done
+    var spare: 0..9 = 7
+    var n: 0..1 = 0
+    machine M \{
+      clock t, u
+      state a while t < 1us
+      state b while u < 2us
+      state c
+      a -> b when t > 0s send go reset u set n = 1
+      b -> c send done
+    }
+    machine Ear \{ state deaf state told deaf -> told receive go }
+    limit l: after go expect done within 1us
+    """
+  stdout = """
+    the model is sound
+    BROKEN: l
+      delay        time        step
+      +0.0000001s  0.0000001s  M: a -> b, sends go (line 9)
+                                 Ear: deaf -> told, receives go (line 12)
+      +0.0000011s  0.0000012s  (time passes)
+      There has been no response for 0.0000011s, but one was due within 0.000001s.
+      States: M.b, Ear.told
+      Variables: spare = 7, n = 1
+      Clocks: M.t = 0.0000012s, M.u = 0.0000011s
+
+
+    """
+  with_model(text, () => {
+    expect run_command("model") == CommandResult { exit_code: 1, stdout }
+  })
+}
+
+test "a fault is blamed on the right machine or variable" with scenarios {
+  (body, finding) = each(
+    ("state a while t <= 1s", "Time stops here: the 'while' of Second.a is running out"),
+    ("state a state b while t <= 1s a -> b", "The 'while' of Second.b is already false."),
+    ("state a a -> a set n = n - 1", "This would set n to -1, outside 0..1."),
+  )
+  text = """
+    var spare: 0..9 = 7
+    var n: 0..1 = 0
+    machine First \{ state idle }
+    machine Second \{ clock t {body} }
+    """
+  with_model(text, () => { expect run_command("model").stdout.contains(finding) })
+}
+
+test "a counterexample is printed for a faulty model too, but takes no faulty step" with scenarios {
+  text = """
+    var n: 0..0 = 0
+    machine M \{ state a state b a -> b set n = 1 }
+    limit at_once: never M.a
+    limit by_a_fault: never M.b
+    """
+  ending = """
+    BROKEN: at_once
+      delay  time  step
+      +0s    0s    (the machines start)
+      The forbidden condition now holds.
+      States: M.a
+      Variables: n = 0
+
+    UNDECIDED: by_a_fault (no run breaks it, but the model isn't known to be sound)
+
+    """
+  with_model(text, () => {
+    result = run_command("model")
+    expect result.exit_code == 1 and result.stdout.starts_with("FAULT in the model")
+    expect result.stdout.ends_with(ending)
+  })
+}
+
 test "a bad model or command line exits with 2" with scenarios {
   with_model("machine Arm \{\n  state a while t < 2s\n}", () => {
     stderr = "ontime: model:2:17: 't' isn't declared (a state is written Machine.state)\n"

@@ -72,6 +72,10 @@ test "mistakes in the outline of a model" {
   expect complaint("signal a, a") == "a|'a' is declared twice"
   expect complaint("signal a b") == "b|unexpected 'b'"
   expect complaint("const c = 0.1us") == "0.1us|a time has to be a whole number of microseconds"
+  expect complaint("machine M \{ state a } limit l: never M.a limit l: never M.a")
+    == "l: nev|'l' is declared twice"
+  expect complaint("const c = d const d = 1s")
+    == "d cons|expected a time, or the name of a const, not 'd'"
   expect in_machine("state a") == "a }|'a' is declared twice"
 }
 
@@ -82,6 +86,8 @@ test "mistakes in states and edges" {
   expect in_machine("while t < 1s or t < 2s") == "or t <|unexpected 'or'"
   expect in_machine("a -> b") == "b }|M has no state 'b'"
   expect in_machine("a -> a reset u") == "u }|this machine has no clock 'u'"
+  expect complaint("machine A \{ clock t state a } machine B \{ state a a -> a reset t }")
+    == "t }|this machine has no clock 't'"
   expect in_machine("a -> a send t") == "t }|'t' isn't declared as a signal"
   expect in_machine("a -> a when M.a when M.a") == "when M|an edge can only have one 'when'"
   expect in_machine("a -> a receive go send go").starts_with("send g|an edge can't both")
@@ -106,6 +112,7 @@ test "variables, their sums and their mistakes" {
   expect edge.updates.map(update => update.value.value([4])) == [-3, 4]
 
   expect complaint("var n: 1..4 = 0") == "0|0 isn't in 1..4"
+  expect complaint("var n: 1..4 = 5") == "5|5 isn't in 1..4"
   expect in_machine("a -> a when n < 1s") == "1s }|expected a whole number of 64 bits, not '1s'"
   expect in_machine("a -> a set n = t") == "t }|'t' isn't declared as a var"
 }

@@ -62,6 +62,13 @@ expect_exit 1
 expect_text '+3600000.001s'
 expect_text 'This would set n to 18446744073709551614'
 
+# The deepest condition that a model may have.
+deep='M.t > 1s'
+for _ in $(seq 499); do deep="not (M.b or $deep)"; done
+echo "machine M { clock t state a state b } limit deep: never not $deep" > model
+expect_exit 1
+expect_text 'M.t = 1.001s'
+
 # No end in sight: the default budget stops the search, and nothing is proved.
 cat > model <<'END'
 var n: 0..1000000000 = 0

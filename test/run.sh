@@ -38,6 +38,12 @@ expect_text out 'BROKEN: strict'
 expect_exit 3 "$PROGRAM" model --limit inclusive --budget 1
 expect_text out 'UNDECIDED: inclusive'
 
+# A proof that can't be printed doesn't count.
+if [ -w /dev/full ]; then
+  expect_exit 2 sh -c '"$PROGRAM" model --limit inclusive > /dev/full'
+  expect_text err 'the output is incomplete'
+fi
+
 expect_exit 2 "$PROGRAM" missing
 expect_text err 'no such file or folder'
 
