@@ -209,7 +209,6 @@ fn Player.act(edit self, actions: [Action]) {
   if not @is_possible(actions) { fail Flaw.bad_step }
   for at, action in actions {
     invariant @now.states == meaning.states_after(@model, old @now.states, actions[..at])
-    invariant @now.clocks.size == (old @now.clocks).size
     invariant every clock, was in old @now.clocks {
       @now.clocks[clock] == if meaning.is_reset(@model, actions[..at], clock) { 0 } else { was }
     }

@@ -128,8 +128,6 @@ proof fn is_still_waiting(model: Model, deadline: Deadline, scale: Int, steps: [
   claim waits(model, deadline, scale, steps).has(steps[at + 1..].sum(step => step.delay))
   decreases steps.size
 
-  prove steps[..steps.size] == steps
-
   if at + 1 < steps.size {
     is_still_waiting(model, deadline, scale, steps[..steps.size - 1], at)
   }

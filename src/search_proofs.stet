@@ -76,8 +76,6 @@ proof fn ends_exhausted(search: Search) {
   claim every number in 0..search.places.size, point: Point {
     if search.places[number].zones.has(point) { is_followed(search.places, number, point) }
   }
-
-  all_followed(search.places)
 }
 
 proof fn continues_twice(first: Search, second: Search, third: Search) {
@@ -113,12 +111,5 @@ proof fn settles_one_more(earlier: [Place], later: [Place], number: Int) {
   claim is_settled(later)
   claim every point: Point {
     if has_arrived(earlier, 0, point) { has_arrived(later, 0, point) }
-  }
-}
-
-proof fn all_followed(places: [Place]) {
-  require is_settled(places), every place in places { place.explored >= place.zones.slots.size }
-  claim every number in 0..places.size, point: Point {
-    if places[number].zones.has(point) { is_followed(places, number, point) }
   }
 }

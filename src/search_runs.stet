@@ -46,6 +46,7 @@ spec fn is_reached(network: Network, places: [Place], spot: Spot) -> Bool {
     and places[spot.number].situation.at(spot.point).may_stay(network.model)
 }
 
+// The steps end at the spot.
 spec fn is_end_of(
   network: Network,
   places: [Place],
@@ -84,8 +85,6 @@ proof fn has_start(network: Network, places: [Place], scale: Int) {
   claim any spot: Spot { is_end_of(network, places, spot, scale, []) }
 
   point = Point { moments: range_list(0, network.width).map(_ => 0), scale }
-  prove is_start(point, network.width)
-  prove places[0].situation.at(point) == runs.start(network.model, scale)
   if network.goal is :limit(:deadline(deadline)) {
     deadlines.ignores_clocks(deadline, places[0].situation, point)
   }
@@ -111,9 +110,6 @@ proof fn is_surveyed(network: Network, places: [Place], spot: Spot) {
   require is_exhausted(network, places), is_reached(network, places, spot)
   claim not network.is_breach(places[spot.number].situation, spot.point)
   claim is_followed(places, spot.number, spot.point)
-
-  prove spot.point.is_after(spot.point)
-  prove places[spot.number].zones.has(spot.point)
 }
 
 proof fn has_step(network: Network, places: [Place], spot: Spot, actions: [Action]) {
@@ -139,6 +135,8 @@ proof fn has_step(network: Network, places: [Place], spot: Spot, actions: [Actio
   }
 
   is_surveyed(network, places, spot)
+
+  // An outlook covers the lists of actions that code can hold, and a step is never longer.
   prove actions.size <= situation.states.size
   survey = places[spot.number].survey else return
   prove every outlook: Outlook {
@@ -163,6 +161,7 @@ proof fn has_step(network: Network, places: [Place], spot: Spot, actions: [Actio
   }
 }
 
+// The stopwatch keeps up with the oldest unanswered trigger across a step.
 proof fn keeps_time(
   network: Network,
   situation: Situation,
@@ -227,6 +226,7 @@ proof fn has_one_more(network: Network, places: [Place], spot: Spot, scale: Int,
   }
 }
 
+// By induction on its steps, a run that's possible ends at a spot, unless its last step is faulty.
 proof fn has_run(network: Network, places: [Place], scale: Int, steps: [Step]) {
   require is_exhausted(network, places), scale > 0, runs.is_possible(network.model, scale, steps)
   claim if runs.reached(network.model, scale, steps) is none {
@@ -263,6 +263,8 @@ proof fn keeps_goal(network: Network, places: [Place]) {
   prove every run: runs.Run { not runs.breaks(network.model, network.goal, run) } by {
     if run.scale > 0 and runs.is_possible(network.model, run.scale, run.steps) {
       has_run(network, places, run.scale, run.steps)
+
+      // The run ends at a spot that was surveyed, and a survey would have shown a breach.
       prove every spot: Spot {
         if is_end_of(network, places, spot, run.scale, run.steps) {
           not runs.breaks(network.model, network.goal, run)
