@@ -143,11 +143,13 @@ fn run(options: Options) -> Standing {
     last read_model returned model and is_all_kept(model, options.limit)
   }
 
+  claim if succeeds { last check_all returned standing and result == standing }
+
   check_all(read_model(options.model), options.limit, options.budget)
 }
 
 fn main() -> u8 {
-  // Only --help exits with 0 without a check.
+  // --help counts as a failure to read the options.
   claim if result == 0 { cli.read<Options> failed _ or run returned :proved }
   claim if run returned :proved { result == 0 }
   claim if run returned :broken { result == 1 }
