@@ -84,22 +84,41 @@ two-state machines take seconds, and six take minutes at least.
 
 ## What's proved, and what isn't
 
-Proved, for clocks with any fractional values:
+src/meaning.stet and src/runs.stet say what a step and a run of a model are, with no zones, and with
+delays that may be any fractions. The proofs are about the model as the parser returns it, and are
+only as right as those two files.
 
-- A comparison of a clock with a time, its negation, and a deadline's `within` or `before` become
-  bounds that allow exactly the same values, and narrowing a zone by a bound keeps exactly the
-  values that meet it. So none of those confuses a strict bound with an inclusive one.
-- A search that finishes holds every clock value that the listed moves and any delays can reach, and
-  none of those is among the values listed as wrong. Making those lists from the model is only
-  tested.
-- A check says "proved" only if its search finished, and the budget never ran out at any point in it.
-- A limit is proved only if the model's own check was, too.
+**Proved:**
 
-Checked on every run: each counterexample is replayed on exact numbers, straight from the model and
-with no zones, before it's printed. Where time stops, the replay confirms the steps and that a `while`
-is running out, but not that there's no way on.
+- If a limit is called proved, no run of the model breaks it. That covers `and`, `or` and `not`,
+  strict and inclusive bounds, signals, resets, variables, and when a deadline starts and ends.
+- If the model is called sound, no run takes a variable out of its range or enters a state whose
+  `while` is false. Also, the search for stopped time was given everything that was reached, and
+  found nothing. That this search finds all that it should is only tested.
+- A limit is called proved only if the model was called sound, and neither is said if the budget ran
+  out at any point in its check.
+- Once the command line has been accepted, the exit code is 0 only if the model was called sound and
+  no run breaks any chosen limit. If all the verdicts are printed, it's 1 just when one of them is a
+  counterexample.
 
-Only tested: reading a model, listing its moves (signals, variables, `and` and `or`, and when a
-deadline starts and ends), finding where time stops, that delays are found for every counterexample,
-and the printed text and exit codes. Verdicts on random models are compared with those of a separate,
-plain checker that uses no zones.
+**Checked on every run,** and the command panics if a check fails:
+
+- Each counterexample is replayed on exact numbers before it's printed. The replay itself is proved:
+  it accepts every run that breaks the limit or ends in a faulty step. What it accepts is a run that
+  the model allows, with every `when` and `while` met along the way, and that does break the limit
+  or end in a faulty step. The exception is a trace to where time stops. There it confirms the run,
+  and that the machines can't wait another microsecond, but not that no step would free them.
+- The parsed model has what the proofs rely on, such as only upper bounds in a `while`.
+
+**Only tested:**
+
+- Reading a model. Random models are written out as text, and have to read back unchanged.
+- Finding where time stops, and that it really has stopped at the end of such a trace.
+- That a check comes to a verdict, and doesn't panic or use up its budget for no reason. That
+  includes finding delays for every counterexample.
+- The remark that a deadline never starts to run, which machine or variable a fault is blamed on,
+  and the printed text, apart from a verdict's first words.
+
+Verdicts on random models are compared with those of a separate, plain checker that uses no zones.
+Those models have up to three machines and three clocks. Their times are up to three units, and each
+is tried with units from a microsecond to 333h, so none mixes very short and very long times.
