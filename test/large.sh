@@ -3,10 +3,11 @@
 set -e
 set -u
 
-# Checks the file `model`, and leaves what's printed in `out`.
+# Checks the file `model`, and leaves what's printed in `out`. Each model takes a few seconds at
+# most, so a run that's still going after a minute is ended, with code 124.
 expect_exit() {
   code=0
-  "$PROGRAM" model > out || code=$?
+  timeout 60 "$PROGRAM" model > out || code=$?
   [ "$code" = "$1" ] || { echo "expected exit code $1, but got $code: $(head -5 out)"; exit 1; }
 }
 
@@ -40,6 +41,15 @@ limit endless: never Wash.done
 END
 expect_exit 1
 expect_text 'Wash.t = 3600s'
+
+# 360,000 zones that each include the last: the same, but the fast timer may also fire early.
+cat > model <<'END'
+machine Poll { clock t state on while t <= 10ms on -> on reset t }
+machine Wash { clock t state on while t <= 1h state done on -> done when t == 1h }
+limit not_early: never Wash.done and Wash.t < 1h
+END
+expect_exit 0
+expect_text 'proved: not_early'
 
 # Fine delays: 100,000 of them, each above zero, inside one microsecond.
 cat > model <<'END'
