@@ -30,3 +30,32 @@ test "a set with several levels of index acts like a plain list" {
   expect set.slots.size > 512
   expect set.slots.filter_map(slot => slot) == plain.map(((low, high)) => interval(low, high))
 }
+
+fn ZoneSet.candidate_count(self, query: Query, zone: Zone) -> Int {
+  var count = 0, end = @slots.size
+  while @index.last_candidate(end, query, zone) is some(slot) {
+    count += 1
+    end = slot
+  }
+
+  count
+}
+
+// The zones grow in several lanes, so most of them replace an earlier one.
+test "the work of a lookup depends on the zones that are left, and not on those that are gone" (
+  seed: Int,
+) {
+  var rng = random.new(seed), set = ZoneSet()
+  lanes = 1 + rng.below(4)
+  for step in 0..600 {
+    low = 1000 * rng.below(lanes)
+    _ = set.add(interval(low, low + step - rng.below(min(step, 3) + 1)))
+  }
+
+  // Each zone that's left may cost its block of 8 slots, and so may the unfinished block at the
+  // end.
+  most = 8 * (set.slots.count(slot => slot is not none) + 1)
+  low = 1000 * rng.below(lanes)
+  zone = interval(low, low + rng.below(700))
+  for query in Query.all { expect set.candidate_count(query, zone) <= most }
+}
