@@ -1,7 +1,8 @@
 // Lets a search through a list of zones skip whole blocks of them.
 //
 // Zones that are found one after another tend to be alike. So each block of 8, 64, 512 and so on
-// has an envelope: the loosest and the tightest of each bound in it.
+// has an envelope: the loosest and the tightest of each bound, among the zones that are still in
+// it. A block that has been emptied has none.
 import ./bounds { Bound, at_most }
 import ./zones { Zone }
 
@@ -10,35 +11,44 @@ const fan_out = 8
 // How a zone in the list is to be related to a given one.
 pub type Query = includes | is_included | overlaps
 
-pub type ZoneIndex { levels: List<List<Envelope>> = [] }
+pub type ZoneIndex { levels: List<List<Envelope?>> = [] }
 
 data Envelope { loosest: List<Bound>, tightest: List<Bound> }
 
 pub fn ZoneIndex.new() -> ZoneIndex { ZoneIndex {} }
 
-// Call this after each zone that's added to the end of the list.
-pub fn ZoneIndex.note_last(edit self, slots: [Zone?]) {
+// Call this after a slot is added to the end of the list, or emptied.
+pub fn ZoneIndex.note_change(edit self, slots: [Zone?], slot: Size) {
   var level = 0, span = fan_out
-  while slots.size % span == 0 {
+  while slot / span < slots.size / span {
+    block = slot / span
+    var envelope: Envelope? = none
+    for at in block * fan_out..(block + 1) * fan_out {
+      if level == 0 {
+        if slots[at] is some(zone) { enclose(edit envelope, zone.cells, zone.cells) }
+      } else if @levels[level - 1][at] is some(inner) {
+        enclose(edit envelope, inner.loosest, inner.tightest)
+      }
+    }
+
     if level == @levels.size { @levels.push([]) }
-    @levels[level].push(envelope_of(slots[slots.size - span..]))
+    @levels[level].grow_to(block + 1, none)
+    @levels[level][block] = envelope
     level += 1
     span *= fan_out
   }
 }
 
-fn envelope_of(slots: [Zone?]) -> Envelope {
-  some(some(last)) = slots.last() else panic("a block ends with the zone that was just added")
-  var envelope = Envelope { loosest: last.cells, tightest: last.cells }
-  for slot in slots {
-    zone = slot else continue
-    for at, bound in zone.cells {
-      if envelope.loosest[at].is_tighter_than(bound) { envelope.loosest[at] = bound }
-      if bound.is_tighter_than(envelope.tightest[at]) { envelope.tightest[at] = bound }
-    }
+fn enclose(edit envelope: Envelope?, loosest: [Bound], tightest: [Bound]) {
+  edit outer = envelope else {
+    envelope = Envelope { loosest, tightest }
+    return
   }
 
-  envelope
+  for at in 0..loosest.size {
+    if outer.loosest[at].is_tighter_than(loosest[at]) { outer.loosest[at] = loosest[at] }
+    if tightest[at].is_tighter_than(outer.tightest[at]) { outer.tightest[at] = tightest[at] }
+  }
 }
 
 // The last slot before `before` that can't be ruled out.
@@ -60,7 +70,8 @@ fn ZoneIndex.skippable(self, end: Size, query: Query, zone: Zone) -> Size? {
   }
 
   for level in reverse 0..levels {
-    if not @levels[level][end / span - 1].may_match(query, zone) { return span }
+    envelope = @levels[level][end / span - 1] else return span
+    if not envelope.may_match(query, zone) { return span }
     span /= fan_out
   }
 

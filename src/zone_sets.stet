@@ -33,11 +33,12 @@ pub fn ZoneSet.add(edit self, take zone: Zone) -> Bool {
   var end = @slots.size
   while @last_match(end, :is_included, zone) is some(slot) {
     @slots[slot] = none
+    @index.note_change(@slots, slot)
     end = slot
   }
 
   @slots.push(zone)
-  @index.note_last(@slots)
+  @index.note_change(@slots, @slots.size - 1)
   true
 }
 
