@@ -129,6 +129,28 @@ test "time stops if a machine can only go round in circles" {
   expect soundness_with("state a while t < 1us a -> a when u > 0s reset u") == "0s"
 }
 
+// A wash that can start at any time, beside a poll that can too. Either way, there are few zones.
+fn wash_beside_poll(stay: Str, guard: Str, period: Str) -> Model {
+  parser.parse("""
+    machine Line \{
+      clock t, age
+      state idle state washing while t <= {stay} state clean
+      idle -> washing reset t
+      washing -> clean when age {guard}
+    }
+    machine Poll \{
+      clock t
+      state off state on while t <= {period}
+      off -> on reset t
+      on -> on reset t
+    }
+    """)
+}
+
+test "a model with few zones is found sound, though one timer is far faster than another" {
+  expect check_soundness(wash_beside_poll("2h", ">= 1h", "1ms"), 10_000).summary() == "proved"
+}
+
 test "guards see the values from before a step, and the sender's updates come first" {
   expect verdict_on("""
     signal go
