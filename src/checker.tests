@@ -151,6 +151,16 @@ test "a model with few zones is found sound, though one timer is far faster than
   expect check_soundness(wash_beside_poll("2h", ">= 1h", "1ms"), 10_000).summary() == "proved"
 }
 
+test "the budget that it takes to decide if time stops doesn't grow with a model's times" {
+  lengths = [1, 3, 1000, 1_000_000, 3_600_000_000_000]
+  (stay, wait, period) = (each(lengths), each(lengths), each(lengths))
+  relation = each(">=", ">")
+  parsed = wash_beside_poll("{stay}us", "{relation} {wait}us", "{period}us")
+  can_always_leave = wait < stay or (wait == stay and relation == ">=")
+  verdict = check_soundness(parsed, 200)
+  expect if can_always_leave { verdict is :proved(_) } else { verdict is :broken(_) }
+}
+
 test "guards see the values from before a step, and the sender's updates come first" {
   expect verdict_on("""
     signal go
