@@ -49,7 +49,11 @@ pub fn find_stop(places: [Place], stopwatch: Size, edit budget: Budget) -> List<
 fn Progress.work_backward(edit self, places: [Place], stopwatch: Size, edit budget: Budget) {
   claim if succeeds { Budget.spend never failed }
 
-  has_ticked = Constraint { left: zero_clock, right: stopwatch, bound: at_most(-1) }
+  // At exactly one tick, so that the search can go back by no more than that.
+  has_ticked = [
+    Constraint { left: zero_clock, right: stopwatch, bound: at_most(-1) },
+    Constraint { left: stopwatch, right: zero_clock, bound: at_most(1) },
+  ]
   var entrances = List.filled(places.size, List<Entrance>())
   for source, place in places {
     hull = @hulls[source] else continue
@@ -60,7 +64,7 @@ fn Progress.work_backward(edit self, places: [Place], stopwatch: Size, edit budg
     }
 
     var ticked = copy hull
-    if ticked.constrain(has_ticked) { @add(source, ticked, edit budget) }
+    if ticked.constrain_all(has_ticked) { @add(source, ticked, edit budget) }
   }
 
   while @queue.pop_front() is some(node) {
