@@ -217,6 +217,38 @@ test "a fault is blamed on the right machine or variable" with scenarios {
   with_model(text, () => { expect run_command("model").stdout.contains(finding) })
 }
 
+test "stopped time isn't blamed on a machine that's due to move, and can" with scenarios {
+  text = """
+    machine Poll \{ clock t state on while t <= 10ms on -> on when t == 10ms reset t }
+    machine Valve \{ clock t state closing while t {each("<", "<=")} 30ms }
+    """
+  with_model(text, () => {
+    expect run_command("model").stdout.contains("the 'while' of Valve.closing is running out")
+  })
+}
+
+test "a trace to stopped time goes on to the state that can't be left" with scenarios {
+  text = """
+    signal go
+    machine Meter \{ clock t state on while t <= 1s state off on -> off when t >= 1s send go }
+    machine Relay \{ clock t state idle state hurry while t <= 0s idle -> hurry receive go reset t }
+    """
+  stdout = """
+    FAULT in the model
+      delay  time  step
+      +1s    1s    Meter: on -> off, sends go (line 2)
+                     Relay: idle -> hurry, receives go (line 3)
+      Time stops here: the 'while' of Relay.hurry is running out, and no steps let time go on.
+      States: Meter.off, Relay.hurry
+      Clocks: Meter.t = 1s, Relay.t = 0s
+
+
+    """
+  with_model(text, () => {
+    expect run_command("model") == CommandResult { exit_code: 1, stdout }
+  })
+}
+
 test "a counterexample is printed for a faulty model too, but takes no faulty step" with scenarios {
   text = """
     var n: 0..0 = 0
