@@ -1,3 +1,4 @@
+import random
 import ./model_text
 import ./parser
 import ./random_models
@@ -327,4 +328,42 @@ test "so it does in a fixed set of those, which has plenty of each outcome" {
   set_time_limit(120s)
   stopping = List.filled_by(10_000, seed => compare_stopping(seed)).count(stops => stops)
   expect 3000 <= stopping <= 7000
+}
+
+// A machine that only listens to the others, and ends up in a state that it can't get out of.
+fn culprit_text(seed: Int, unit: Int) -> Text {
+  var rng = random.new(seed)
+  due = "{unit * rng.below(4)}us"
+  is_strict = rng.chance(0.4)
+  stay = "{if is_strict { "<" } else { "<=" }} {unit * (rng.below(3) + Int(is_strict))}us"
+  """
+    machine Culprit \{
+      clock t
+      state calm while t <= {due}
+      state stuck while t {stay}
+      calm -> stuck when t == {due} reset t
+      {if rng.chance(0.5) { "calm -> stuck receive p reset t" } else { "" }}
+      {if rng.chance(0.5) { "stuck -> stuck" } else { "" }}
+    }
+
+    """
+}
+
+// Returns false if the seed's own model isn't sound, and so could share the blame.
+fn check_blame(seed: Int) -> Bool {
+  for unit in [1, 1_000_001] {
+    others = random_models.random_model(seed, unit)
+    if check_soundness(others, 100_000) is not :proved(_) { return false }
+    parsed = parser.parse(model_text.text_of(others) + culprit_text(seed, unit))
+    :broken(trace) = check_soundness(parsed, 100_000) else panic("time has to stop")
+    expect trace.finding == :time_stops(others.machines.size)
+    expect trace.end.states.last() == 1
+  }
+
+  true
+}
+
+test "a machine that stops time in a sound model is the one that's blamed" {
+  set_time_limit(120s)
+  expect List.filled_by(600, seed => check_blame(seed)).count(is_sound => is_sound) >= 100
 }
