@@ -36,6 +36,8 @@ SPEC.md is a brief, so these were decided without the owner.
 - Machines that can go no further, but may wait for ever, are no fault.
 - A limit's counterexample is printed even if the model has a fault, and uses no faulty step.
 - Only the first fault that's found is printed. Time stopping is looked for last.
+- A trace to where time stops goes on until no step is left, or the steps only go in circles. It
+  names the machine whose `while` runs out first there, or all of them if there's a tie.
 - A trace takes each step as early as it can in whole milliseconds, or in finer steps if it has to.
 - `while` takes only upper bounds, joined by `and`. `while t < 0s` and `before 0s` are refused.
 - Only its own machine can reset a clock. A `const` is a time, and is declared before any `const`

@@ -123,11 +123,11 @@ test "a trace waits for as long as it takes for time to stop" {
 }
 
 test "time stops if a machine can only go round in circles" {
-  expect soundness_with("state a while t <= 2s a -> a when t == 2s") == "2s"
+  expect soundness_with("state a while t <= 2s a -> a when t == 2s") == "2s 0s"
   expect soundness_with("state a while t <= 2s a -> a when t == 2s reset t") == "proved"
   expect soundness_with("state a while t <= 0s a -> a reset t") == "0s"
   expect soundness_with("state a while t < 1us a -> a reset t") == "proved"
-  expect soundness_with("state a while t < 1us a -> a when u > 0s reset u") == "0s"
+  expect soundness_with("state a while t < 1us a -> a when u > 0s reset u") == "0.0000001s 0s"
 }
 
 // A wash that can start at any time, beside a poll that can too. Either way, there are few zones.
@@ -356,7 +356,7 @@ fn check_blame(seed: Int) -> Bool {
     if check_soundness(others, 100_000) is not :proved(_) { return false }
     parsed = parser.parse(model_text.text_of(others) + culprit_text(seed, unit))
     :broken(trace) = check_soundness(parsed, 100_000) else panic("time has to stop")
-    expect trace.finding == :time_stops(others.machines.size)
+    expect trace.finding == :time_stops([others.machines.size])
     expect trace.end.states.last() == 1
   }
 

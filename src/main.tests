@@ -227,6 +227,18 @@ test "stopped time isn't blamed on a machine that's due to move, and can" with s
   })
 }
 
+test "machines that run out of time at the very same moment are all named" with scenarios {
+  first = each("state a while t < 1us", "state a while t < 1us a -> a reset t")
+  text = """
+    machine First \{ clock t {first} }
+    machine Later \{ clock t state a while t <= 1us }
+    machine Second \{ clock t state a while t < 1us }
+    """
+  with_model(text, () => {
+    expect run_command("model").stdout.contains("'while' of First.a and of Second.a is running out")
+  })
+}
+
 test "a trace to stopped time goes on to the state that can't be left" with scenarios {
   text = """
     signal go

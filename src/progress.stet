@@ -7,6 +7,7 @@
 import ./bounds { at_most }
 import ./budget { Budget }
 import ./cases { Case }
+import ./dead_ends
 import ./network { Move }
 import ./search { Node, Place, Stage }
 import ./zone_sets { ZoneSet }
@@ -38,8 +39,12 @@ pub fn find_stop(places: [Place], stopwatch: Size, edit budget: Budget) -> List<
     for slot, kept in place.zones.slots {
       zone = kept else continue
       stuck = stuck_part(zone, lively, stopwatch, edit budget) else continue
-      ending = Move { actions: [], guard: look_alikes(stuck, place.ceilings) }
-      return search.path_to(places, Node { place: number, slot }, ending)
+      dead_end = dead_ends.find(places, number, stuck, edit budget)
+      end = places[dead_end.end.place]
+      ending = Move { actions: [], guard: look_alikes(dead_end.end.zone, end.ceilings) }
+      return search.path_to(places, Node { place: number, slot })
+        + dead_end.path
+        + [Stage { stay: end.stay, move: ending }]
     }
   }
 

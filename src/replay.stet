@@ -21,7 +21,7 @@ pub type Finding =
   | missed(Deadline, waited: i128)
   | late_arrival(machine: Size)
   | out_of_range(OutOfRange)
-  | time_stops(machine: Size)
+  | time_stops(machines: List<Size>)
 
 pub type Flaw = bad_delay | bad_step | nothing_wrong
 
@@ -161,7 +161,21 @@ fn Player.standstill(self) -> Finding? {
 
   var later = copy self
   for edit clock in later.now.clocks { clock += @scale }
-  :time_stops(try later.overstayer())
+  if later.overstayer() is none { none } else { :time_stops(@first_to_run_out()) }
+}
+
+// The machines whose `while` will be the first to turn false.
+fn Player.first_to_run_out(self) -> List<Size> {
+  ends = List.filled_by(@model.machines.size, machine => @end_of_stay(machine))
+  first = ends.filter_map(end => end).min() else panic("only a 'while' can stop time")
+  List.filled_by(ends.size, machine => Size(machine)).filter(machine => ends[machine] == first)
+}
+
+// How much longer a machine may stay in its state, and whether it may stay for just that long.
+fn Player.end_of_stay(self, machine: Size) -> (i128, Bool)? {
+  @model.machines[machine].states[@now.states[machine]].stay
+    .map(test => (@scale * test.time - @now.clocks[test.clock], test.relation is :at_most))
+    .min()
 }
 
 // What's wrong with the model, if the last step showed anything.

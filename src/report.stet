@@ -41,7 +41,10 @@ fn finding_text(model: Model, trace: Trace) -> Text {
     }
     :late_arrival(machine) =>
       "The 'while' of {state_name(model, trace, machine)} is already false. Is a reset missing?"
-    :time_stops(machine) => "Time stops here: the 'while' of {state_name(model, trace, machine)} is running out, and no steps let time go on."
+    :time_stops(machines) => {
+      states = machines.map(machine => state_name(model, trace, machine)).join(" and of ")
+      "Time stops here: the 'while' of {states} is running out, and no steps let time go on."
+    }
     :out_of_range(update) => {
       variable = model.variables[update.variable]
       "This would set {variable.name} to {update.value}, outside {variable.low}..{variable.high}."

@@ -99,7 +99,8 @@ pub fn explore(network: Network, edit budget: Budget) -> Outcome {
     spec before = search
     node = Node { place: number, slot: search.places[number].explored }
     if search.follow(node, edit budget) is some(ending) {
-      return :found(path_to(search.places, node, ending))
+      last = Stage { stay: search.places[number].stay, move: ending }
+      return :found(path_to(search.places, node) + [last])
     }
 
     proof stays_under_way(before, search)
@@ -208,7 +209,7 @@ fn Search.survey(edit self, place: Size, edit budget: Budget) -> Survey {
   survey
 }
 
-fn after_move(zone: Zone, move: Move) -> Zone? {
+pub fn after_move(zone: Zone, move: Move) -> Zone? {
   claim every point: Point {
     if zone.has(point) and all_hold(move.guard, point) {
       result is some(next) and next.has(point.with_resets(move.resets))
@@ -241,9 +242,9 @@ fn Search.arrive(edit self, number: Size, take zone: Zone, origin: Origin?, edit
   @queue.push_back(number)
 }
 
-// The moves that led from the start to this node, and then the ending.
-pub fn path_to(places: [Place], last: Node, ending: Move) -> List<Stage> {
-  var path: List<Stage> = [Stage { stay: places[last.place].stay, move: ending }], node = last
+// The moves that led from the start to this node.
+pub fn path_to(places: [Place], last: Node) -> List<Stage> {
+  var path = List<Stage>(), node = last
   while places[node.place].origins[node.slot] is some(origin) {
     node = origin.parent
     place = places[node.place]
