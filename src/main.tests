@@ -286,6 +286,13 @@ test "a counterexample is printed for a faulty model too, but takes no faulty st
   })
 }
 
+test "a limit after a comment isn't lost in a file whose lines end in CR" with scenarios {
+  with_model("machine M \{ state a }\r# This is broken.\rlimit l: never M.a\r", () => {
+    stderr = "ontime: model:1:40: a comment has to end in LF or CR LF, and not in this line break\n"
+    expect run_command("model") == CommandResult { exit_code: 2, stderr }
+  })
+}
+
 test "a bad model or command line exits with 2" with scenarios {
   with_model("machine Arm \{\n  state a while t < 2s\n}", () => {
     stderr = "ontime: model:2:17: 't' isn't declared (a state is written Machine.state)\n"
