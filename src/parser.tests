@@ -51,6 +51,24 @@ test "a random model reads back with nothing lost" (seed: Int) {
   }
 }
 
+// These are all the line breaks that Unicode has.
+test "however a line with a comment ends, a model is read whole or refused" (seed: Int, at: u8) {
+  ending = each("\n", "\r\n", "\r", "\u{b}", "\u{c}", "\u{85}", "\u{2028}", "\u{2029}")
+  plain = model_text.text_of(random_models.random_model(seed))
+  lines = plain.lines()
+  var text = ""
+  for number, line in lines {
+    text += if number == Int(at) % lines.size { "{line} # à 2 °C{ending}" } else { "{line}\n" }
+  }
+
+  parsed = parse(text) catch _ {
+    expect not ending.ends_with("\n")
+    return
+  }
+
+  expect model_text.text_of(parsed) == plain
+}
+
 test "each symbol is read as its own relation" {
   (symbol, wanted) = each(
     ("<", Relation.less),
