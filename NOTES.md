@@ -42,4 +42,6 @@ SPEC.md is a brief, so these were decided without the owner.
 - `while` takes only upper bounds, joined by `and`. `while t < 0s` and `before 0s` are refused.
 - Only its own machine can reset a clock. A `const` is a time, and is declared before any `const`
   that's set to it. Other names may be used before they're declared.
+- A comment runs from `#` to the next LF. One that goes on past another kind of line break, such as
+  a lone CR, is refused.
 - A condition may be nested 1,000 deep.

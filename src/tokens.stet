@@ -48,7 +48,26 @@ pub fn Token.is_name(self) -> Bool {
     and not keywords.has(@text)
 }
 
+// Only some editors end a line at these, so it's unclear whether a comment goes on after one.
+const unclear_breaks: List<Text> = ["\r", "\u{b}", "\u{c}", "\u{85}", "\u{2028}", "\u{2029}"]
+
+fn check_comments(text: Str) {
+  var start = 0
+  for line in text.split('\n') {
+    if line.find('#') is some(hash) {
+      comment = line[hash..].trim_end()
+      if unclear_breaks.filter_map(each => comment.find_bytes(each)).min() is some(at) {
+        message = "a comment has to end in LF or CR LF, and not in this line break"
+        fail Mistake { offset: start + hash + at, message }
+      }
+    }
+
+    start += line.size + 1
+  }
+}
+
 fn split_tokens(text: Str) -> List<Token> {
+  check_comments(text)
   lines = scan.LineIndex.new(text)
   var input = scan.new(text, scan.Comments { line: "#" }), tokens = List<Token>()
   _ = input.eat("\u{feff}")
