@@ -35,7 +35,7 @@ pub fn check_soundness(model: Model, budget_size: Size) -> Verdict {
 // `soundness` is the verdict on the model itself. A counterexample stands whatever that is.
 pub fn check_limit(model: Model, rule: Rule, soundness: Verdict, budget_size: Size) -> Verdict {
   claim if result is :proved(_) { soundness is :proved(_) }
-  claim if result is :proved(_) {
+  claim if result is :proved(_) | :unfounded {
     runs.is_kept(model, :limit(rule)) and Budget.spend never failed
   }
 
