@@ -11,6 +11,11 @@ SPEC.md is a brief, so these were decided without the owner.
   deadline without saying anything about the robot, so none of its limits is called proved.
 - **May a model compare two clocks?** No. Zones bound the differences between clocks, but a model
   compares a clock only with a fixed time, which is what keeps the search finite and exact.
+- **Should the budget limit memory or time?** It only counts zones and moves. So a model with many
+  clocks can run out of memory, or take hours, before it's called undecided. A limit in seconds
+  would make a verdict depend on the machine.
+- **Should a model with no limits pass?** It does, with exit code 0, if it's sound. So a file that
+  has lost its limits passes too, unless they're named with `--limit`.
 
 ## Rules that must always hold
 
@@ -44,4 +49,4 @@ SPEC.md is a brief, so these were decided without the owner.
   that's set to it. Other names may be used before they're declared.
 - A comment runs from `#` to the next LF. One that goes on past another kind of line break, such as
   a lone CR, is refused.
-- A condition may be nested 1,000 deep.
+- A condition may be nested 999 deep, counting each `not` and each pair of parentheses.

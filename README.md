@@ -78,9 +78,10 @@ BROKEN: stops
 a state and can't, or can only go in circles), enters a state whose `while` is already false, or takes
 a variable out of its range. A fault would hide runs, so no limit is proved until the model is sound.
 
-**The budget** is how many zones and moves each check may keep, 2,000,000 by default, which can take
-a few gigabytes. The work grows steeply with the clocks that run independently: five free-running
-two-state machines take seconds, and six take minutes at least.
+**The budget** is how many zones and moves each check may keep, 2,000,000 by default. It isn't a
+limit on memory or time. Using it all can take a few gigabytes, and about ten with 30 clocks. The
+work grows steeply with the clocks that run independently: five free-running two-state machines take
+seconds, and six take minutes at least.
 
 ## What's proved, and what isn't
 
@@ -92,6 +93,7 @@ only as right as those two files.
 
 - If a limit is called proved, no run of the model breaks it. That covers `and`, `or` and `not`,
   strict and inclusive bounds, signals, resets, variables, and when a deadline starts and ends.
+  The same goes for an undecided limit that's printed with "no run breaks it".
 - If the model is called sound, no run takes a variable out of its range or enters a state whose
   `while` is false. Also, the search for stopped time was given everything that was reached, and
   found nothing. That this search finds all that it should is only tested.
@@ -117,8 +119,9 @@ only as right as those two files.
 - That a check comes to a verdict, and doesn't panic or use up its budget for no reason. That
   includes finding delays for every counterexample.
 - The remark that a deadline never starts to run, which machine or variable a fault is blamed on,
-  and the printed text, apart from a verdict's first words.
+  and the printed text, apart from the words "proved" and "the model is sound".
 
 Verdicts on random models are compared with those of a separate, plain checker that uses no zones.
 Those models have up to three machines and three clocks. Their times are up to three units, and each
 is tried with units from a microsecond to 333h, so none mixes very short and very long times.
+Only a few models that were written by hand do that.
