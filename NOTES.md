@@ -2,20 +2,7 @@
 
 ## Open questions about the spec
 
-SPEC.md is a brief, so these were decided without the owner.
-
-- **How do machines communicate?** By broadcast signals and by shared whole-number variables. A
-  sender never waits, and a signal that nobody is ready for is lost, as on a wire. A handshake
-  would hide just that bug, by holding the sender back.
-- **Is a deadline met if the model stops time?** Taken as no. A model that can stop time meets any
-  deadline without saying anything about the robot, so none of its limits is called proved.
-- **May a model compare two clocks?** No. Zones bound the differences between clocks, but a model
-  compares a clock only with a fixed time, which is what keeps the search finite and exact.
-- **Should the budget limit memory or time?** It only counts zones and moves. So a model with many
-  clocks can run out of memory, or take hours, before it's called undecided. A limit in seconds
-  would make a verdict depend on the machine.
-- **Should a model with no limits pass?** It does, with exit code 0, if it's sound. So a file that
-  has lost its limits passes too, unless they're named with `--limit`.
+None.
 
 ## Rules that must always hold
 
@@ -25,9 +12,19 @@ SPEC.md is a brief, so these were decided without the owner.
 3. `<` is never taken for `<=`, nor `>` for `>=`.
 4. Running out of budget is never reported as a proof.
 5. A mistake in my model that stops time, or cuts a run short, never earns me a proof.
+6. No run waits longer than a worst time that's printed, and none reaches one that's printed with
+   `just under`. So I can copy it into my limit, after `within` or `before`, and no run breaks that.
+7. A worst time is never overstated: no tighter limit would hold.
+8. The trace of a worst run can really happen, with exactly those delays.
+9. `--worst` never changes a verdict.
 
 ## Other rules
 
+- Signals are broadcast. A sender never waits, and a signal that nobody is ready for is lost.
+- A model that can stop time earns no proof, for any of its limits.
+- A model compares a clock only with a fixed time, and never with another clock.
+- The budget counts only zones and moves, and limits neither memory nor time.
+- A sound model with no limits passes, with exit code 0.
 - Every `when` in a step sees the values from before it. Then the sender's `set`s are made in
   order, and then the receivers', in the order of their machines.
 - If several of a machine's edges are ready for a signal, each is a possible run. A machine never
@@ -50,3 +47,11 @@ SPEC.md is a brief, so these were decided without the owner.
 - A comment runs from `#` to the next LF. One that goes on past another kind of line break, such as
   a lone CR, is refused.
 - A condition may be nested 999 deep, counting each `not` and each pair of parentheses.
+- A worst time is that of the same waits as the deadline's, and the limit's own time doesn't cap it.
+  A wait of exactly 1000h is printed as a time, and any longer one as `over 1000h`.
+- A deadline that starts, and is always answered at that same moment, has a worst time of `0s`.
+- A worst time is undecided if the model isn't known to be sound, even under a broken limit.
+- Each deadline is measured on a budget of its own. An undecided worst time turns exit code 0 into 3.
+- On a small model, a wait that may never end is found promptly, even beside a 20ms scan.
+- The trace of a worst run ends, still waiting, at the worst time. For `just under`, it ends as early
+  as it can while it's at most 1ms short, and late enough to break the limit if that's broken.
