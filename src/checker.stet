@@ -74,7 +74,7 @@ fn decide(network: Network, edit budget: Budget) -> Verdict {
 }
 
 // Widening only adds points that behave like real ones, so every path that's found has delays.
-fn trace_of(network: Network, path: [Stage]) -> Trace {
+pub fn trace_of(network: Network, path: [Stage]) -> Trace {
   claim result.is_true(network.model, network.goal)
 
   legs = path.map(stage => {

@@ -4,6 +4,7 @@
 // between two legs' ends. Those are solved on a grid, on which a strict bound is an inclusive one
 // that's a step tighter. The grid is made finer until there's a solution.
 import ./bounds { Bound }
+import ./times { ticks_per_millisecond }
 import ./zones { Constraint, zero_clock }
 
 // A delay, after which the constraints have to hold, and then some clocks are reset.
@@ -14,8 +15,6 @@ pub data Schedule { places: Size, delays: List<i128> }
 
 // The times that are a multiple of `step`, in ticks with `places` decimal places.
 data Grid { step: Int, places: Size }
-
-const ticks_per_millisecond = 1000
 
 // Returns the earliest times on the coarsest grid that has any, or none if no delays would do.
 pub fn solve(legs: [Leg], width: Size) -> Schedule? {

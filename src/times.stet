@@ -3,7 +3,8 @@
 // A tick is a microsecond. The largest time is small enough that sums of bounds fit in an Int.
 pub type Ticks = Int where 0 <= it <= max_ticks
 
-const max_ticks = 1000 * 3_600_000_000
+pub const max_ticks = 1000 * 3_600_000_000
+pub const ticks_per_millisecond = 1000
 const second_places = 6
 
 table Unit | ticks: Int {
