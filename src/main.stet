@@ -1,4 +1,4 @@
-// ontime MODEL [--limit NAME] [--budget N]
+// ontime MODEL [--limit NAME] [--budget N] [--worst]
 import cli
 import io
 import scan
@@ -9,12 +9,14 @@ import ./model { Limit, Model }
 import ./parser
 import ./report
 import ./runs
+import ./worst { Worst }
 
 // Proves the timing limits of a model, or prints the steps and delays that break them.
 data Options {
   model: cli.File,
   limit: List<Text>,         // check only this limit
   budget: Size = 2_000_000,  // how many zones and moves each check may keep
+  worst: Bool,               // print each deadline's worst response time, and a run that takes it
 }
 
 Options is cli.Cli {
@@ -42,6 +44,10 @@ fn Standing.with_verdict(self, verdict: Verdict) -> Standing {
     :broken(_) => :broken
     :out_of_budget | :unfounded => if self is :broken { :broken } else { :undecided }
   }
+}
+
+fn Standing.with_worst(self, longest: Worst?) -> Standing {
+  if self is :proved and longest is some(:undecided) { :undecided } else { self }
 }
 
 fn read_model(file: cli.File) -> Model {
@@ -96,7 +102,7 @@ spec fn is_limit_kept(model: Model, name: Str) -> Bool {
   }
 }
 
-fn check_all(model: Model, names: [Text], budget_size: Size) -> Standing {
+fn check_all(model: Model, names: [Text], budget_size: Size, should_measure: Bool) -> Standing {
   claim if succeeds and result is :proved { is_all_kept(model, names) }
   claim if succeeds and result is :proved { checker.check_soundness returned :proved(_) }
   claim if succeeds and result is :proved { budget.Budget.spend never failed }
@@ -110,7 +116,7 @@ fn check_all(model: Model, names: [Text], budget_size: Size) -> Standing {
   }
 
   // A proof is printed only for a sound model, and under the name of the limit that it's about.
-  claim before report.verdict_text(_, name, verdict) {
+  claim before report.verdict_text(_, name, verdict, _) {
     if verdict is :proved(_) {
       checker.check_soundness returned :proved(_) and is_limit_kept(model, name)
     }
@@ -131,8 +137,14 @@ fn check_all(model: Model, names: [Text], budget_size: Size) -> Standing {
 
     verdict = checker.check_limit(model, limit.rule, soundness, budget_size)
     prove if verdict is :proved(_) { is_limit_kept(model, limit.name) }
-    print(report.verdict_text(model, limit.name, verdict))
-    standing = standing.with_verdict(verdict)
+    longest: Worst? = if should_measure and limit.rule is :deadline(deadline) {
+      worst.measure(model, deadline, soundness, verdict, budget_size)
+    } else {
+      none
+    }
+
+    print(report.verdict_text(model, limit.name, verdict, longest))
+    standing = standing.with_verdict(verdict).with_worst(longest)
   }
 
   standing
@@ -145,7 +157,7 @@ fn run(options: Options) -> Standing {
 
   claim if succeeds { last check_all returned standing and result == standing }
 
-  check_all(read_model(options.model), options.limit, options.budget)
+  check_all(read_model(options.model), options.limit, options.budget, options.worst)
 }
 
 fn main() -> u8 {

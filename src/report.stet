@@ -1,9 +1,10 @@
 // Words verdicts and traces for the terminal.
 import unicode
 import ./checker { Verdict }
-import ./model { Action, Model }
+import ./model { Action, Deadline, Model }
 import ./replay { Trace }
 import ./times { seconds_text }
+import ./worst { Measurement, Worst }
 
 pub fn soundness_text(model: Model, verdict: Verdict) -> Text {
   claim result.starts_with("the model is sound") == (verdict is :proved(_))
@@ -15,30 +16,59 @@ pub fn soundness_text(model: Model, verdict: Verdict) -> Text {
   }
 }
 
-pub fn verdict_text(model: Model, name: Str, verdict: Verdict) -> Text {
+// `longest` is the worst time, if that was asked for.
+pub fn verdict_text(model: Model, name: Str, verdict: Verdict, longest: Worst? = none) -> Text {
   claim result.starts_with("proved") == (verdict is :proved(_))
 
+  usual = if verdict is :broken(trace) { trace_text(model, trace) } else { "" }
+  details = match longest {
+    none => usual
+    some(:measured(measurement)) => measurement_text(model, measurement, verdict is :broken(_))
+    some(:beyond_any_limit) => "  worst: over 1000h\n{usual}"
+    some(:no_wait) => "  worst: no wait\n{usual}"
+    some(:undecided) => "  worst: undecided\n{usual}"
+  }
+
+  verdict_line(name, verdict) + details
+}
+
+fn verdict_line(name: Str, verdict: Verdict) -> Text {
   match verdict {
     :proved(false) => "proved: {name}\n"
     :proved(true) => "proved: {name} (but its trigger never comes, or is always answered already)\n"
-    :broken(trace) => "BROKEN: {name}\n{trace_text(model, trace)}"
+    :broken(_) => "BROKEN: {name}\n"
     :out_of_budget => "UNDECIDED: {name} (the budget ran out, so try a larger --budget)\n"
     :unfounded => "UNDECIDED: {name} (no run breaks it, but the model isn't known to be sound)\n"
   }
 }
 
+fn measurement_text(model: Model, measurement: Measurement, is_broken: Bool) -> Text {
+  Measurement { limit, tightest, trace } = measurement
+  time = "{if tightest.is_strict { "just under " } else { "" }}{seconds_text(tightest.time)}"
+  margin = if is_broken {
+    "{seconds_text(tightest.time - limit.time)} too long"
+  } else {
+    "{seconds_text(limit.time - tightest.time)} to spare"
+  }
+
+  :missed(_, waited) = trace.finding else panic("a worst run ends in a wait")
+  sentence = wait_text(trace, waited, missed: if is_broken { limit } else { none })
+  "  worst: {time}, {margin}\n{run_text(model, trace, sentence)}"
+}
+
 fn trace_text(model: Model, trace: Trace) -> Text {
-  text = "{steps_text(model, trace)}{finding_text(model, trace)}\n{end_text(model, trace)}"
+  run_text(model, trace, finding_text(model, trace))
+}
+
+fn run_text(model: Model, trace: Trace, sentence: Str) -> Text {
+  text = "{steps_text(model, trace)}{sentence}\n{end_text(model, trace)}"
   text.lines().map(line => "  {line}\n").join("") + "\n"
 }
 
 fn finding_text(model: Model, trace: Trace) -> Text {
   match trace.finding {
     :forbidden => "The forbidden condition now holds."
-    :missed(deadline, waited) => {
-      due = "{if deadline.is_strict { "before" } else { "within" }} {seconds_text(deadline.time)}"
-      "There has been no response for {seconds_text(waited, trace.run.places)}, but one was due {due}."
-    }
+    :missed(deadline, waited) => wait_text(trace, waited, missed: deadline)
     :late_arrival(machine) =>
       "The 'while' of {state_name(model, trace, machine)} is already false. Is a reset missing?"
     :time_stops(machines) => {
@@ -50,6 +80,13 @@ fn finding_text(model: Model, trace: Trace) -> Text {
       "This would set {variable.name} to {update.value}, outside {variable.low}..{variable.high}."
     }
   }
+}
+
+fn wait_text(trace: Trace, waited: i128, missed: read Deadline?) -> Text {
+  silence = "There has been no response for {seconds_text(waited, trace.run.places)}"
+  deadline = missed else return "{silence}."
+  due = "{if deadline.is_strict { "before" } else { "within" }} {seconds_text(deadline.time)}"
+  "{silence}, but one was due {due}."
 }
 
 // The state that a machine ends in.

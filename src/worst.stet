@@ -14,12 +14,10 @@ import ./search { Node, Place, Stage }
 import ./times { max_ticks, ticks_per_millisecond }
 import ./zones { zero_clock }
 
-pub type Worst =
-  // The worst time is that of the tightest limit that holds, which is strict if no run reaches it.
-  | measured(tightest: Deadline, trace: Trace)
-  | beyond_any_limit
-  | no_wait
-  | undecided
+pub type Worst = measured(Measurement) | beyond_any_limit | no_wait | undecided
+
+// The worst time is that of the tightest limit that holds, which is strict if no run reaches it.
+pub data Measurement { limit: Deadline, tightest: Deadline, trace: Trace }
 
 // `soundness` and `verdict` are the verdicts on the model and on the deadline.
 pub fn measure(
@@ -40,7 +38,8 @@ fn find(model: Model, deadline: Deadline, is_broken: Bool, edit budget: Budget) 
   :exhausted(places) = search.explore(network, edit budget) else return :beyond_any_limit
   (node, bound) = longest_wait(places, network.stopwatch()) else return :no_wait
   tightest = Deadline { ..deadline, time: bound.ticks(), is_strict: bound.is_strict() }
-  :measured(tightest, trace_to(model, places, node, trace_mark(tightest, deadline, is_broken)))
+  trace = trace_to(model, places, node, trace_mark(tightest, deadline, is_broken))
+  :measured(Measurement { limit: deadline, tightest, trace })
 }
 
 // The first node in which the stopwatch runs for longest, and the bound on it there.

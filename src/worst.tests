@@ -2,7 +2,7 @@ import ./parser
 
 fn Worst.summary(self) -> Text {
   match self {
-    :measured(tightest, _) =>
+    :measured(Measurement { tightest, .. }) =>
       "{if tightest.is_strict { "just under " } else { "" }}{times.seconds_text(tightest.time)}"
     :beyond_any_limit => "over 1000h"
     :no_wait => "no wait"
@@ -25,7 +25,7 @@ fn worst_of(text: Str, budget_size: Size = 100_000) -> Text {
 
 // How long the trace of a worst run has waited at its end.
 fn traced_wait(text: Str) -> Text {
-  :measured(_, trace) = measured(text) else panic("there has to be a worst time")
+  :measured(Measurement { trace, .. }) = measured(text) else panic("there has to be a worst time")
   :missed(_, waited) = trace.finding else panic("the trace has to end in a wait")
   times.seconds_text(waited, trace.run.places)
 }
