@@ -68,8 +68,7 @@ fn decide(network: Network, edit budget: Budget) -> Verdict {
       :broken(trace_of(network, path))
     }
     :limit(:forbid(_)) => :proved(false)
-    :limit(:deadline(_)) =>
-      :proved(not places.any(place => place.situation.is_waiting and place.explored > 0))
+    :limit(:deadline(_)) => :proved(not places.any(place => place.has_wait()))
   }
 }
 

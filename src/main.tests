@@ -443,6 +443,48 @@ test "a second trigger doesn't restart the wait that's measured" with scenarios 
   })
 }
 
+test "a response that may never come is over 1000h, though a scan goes on" with scenarios {
+  text = """
+    signal flow_ends, scan
+    machine Meter \{
+      state flowing
+      state dry
+      flowing -> dry send flow_ends
+    }
+    machine Plc \{
+      clock t
+      state run while t <= 20ms
+      run -> run when t >= 20ms send scan reset t
+    }
+    machine Vacuum \{
+      state starting
+      state on
+      state seen
+      state off
+      starting -> on receive scan
+      on -> seen receive flow_ends
+      seen -> off receive scan
+    }
+    limit stops: after flow_ends expect Vacuum.off within 10ms
+    """
+  stdout = """
+    the model is sound
+    BROKEN: stops
+      worst: over 1000h
+      delay    time    step
+      +0s      0s      Meter: flowing -> dry, sends flow_ends (line 5)
+      +0.011s  0.011s  (time passes)
+      There has been no response for 0.011s, but one was due within 0.01s.
+      States: Meter.dry, Plc.run, Vacuum.starting
+      Clocks: Plc.t = 0.011s
+
+
+    """
+  with_model(text, () => {
+    expect run_command("model --worst") == CommandResult { exit_code: 1, stdout }
+  })
+}
+
 test "only a chosen limit is measured, and an idle one has no wait" with scenarios {
   text = stall("<= 800ms", [
     "stops: after flow_ends expect Vacuum.off within 1s",

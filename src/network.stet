@@ -20,6 +20,7 @@ pub type Network {
   pub readonly model: read Model,
   pub readonly width: Size,
   pub readonly goal: read Goal,
+  pub readonly is_timed: Bool,  // If not, a deadline's waits start and end, but are never late.
   ceilings: Ceilings,
   leaving: List<List<List<Action>>>,  // For each machine and state, the edges out of it.
 }
@@ -42,13 +43,20 @@ pub spec fn Network.fits(self, point: Point) -> Bool {
   point.scale > 0 and point.moments.size == @width
 }
 
-pub fn Network.new(model: Model, goal: Goal) -> Network {
+pub fn Network.new(model: Model, goal: Goal, is_timed: Bool = true) -> Network {
   require model.is_fit_for(goal)
-  claim result.model == model, result.goal == goal
+  claim result.model == model, result.goal == goal, result.is_timed == is_timed
 
   leaving = List.filled_by(model.machines.size, machine => edges_by_state(model, machine))
   width = zone_clock(model.clocks.size) + 1
-  Network { model, width, goal, ceilings: Ceilings(model, width, tests_of(goal)), leaving }
+  Network {
+    model,
+    width,
+    goal,
+    is_timed,
+    ceilings: Ceilings(model, width, tests_of(goal)),
+    leaving,
+  }
 }
 
 fn edges_by_state(model: Model, machine: Size) -> List<List<Action>> {
@@ -107,7 +115,7 @@ pub fn Network.start(self, edit budget: Budget) -> Situation {
 
 pub fn Network.ceilings_at(self, situation: Situation) -> ceilings.Row {
   var row = @ceilings.at(situation.states)
-  if situation.is_waiting and @goal is :limit(:deadline(deadline)) {
+  if @is_timed and situation.is_waiting and @goal is :limit(:deadline(deadline)) {
     row[@stopwatch()] = deadline.time
   }
 
@@ -177,8 +185,9 @@ pub spec fn Network.is_breach(self, situation: Situation, point: Point) -> Bool 
   match @goal {
     :soundness => false
     :limit(:forbid(condition)) => situation.at(point).holds(condition)
-    :limit(:deadline(deadline)) =>
-      situation.is_waiting and meaning.is_too_long(@timed(point), point.scale, deadline)
+    :limit(:deadline(deadline)) => @is_timed
+      and situation.is_waiting
+      and meaning.is_too_long(@timed(point), point.scale, deadline)
   }
 }
 
@@ -373,7 +382,7 @@ fn Network.breaches(self, situation: Situation, edit budget: Budget) -> List<Cas
   match @goal {
     :soundness => []
     :limit(:forbid(condition)) => situation.cases(condition, true, edit budget)
-    :limit(:deadline(_)) if not situation.is_waiting => []
+    :limit(:deadline(_)) if not (@is_timed and situation.is_waiting) => []
     :limit(:deadline(deadline)) =>
       cases.of_test(deadlines.in_time(deadline, @model.clocks.size), false)
   }

@@ -27,6 +27,9 @@ pub data Place {
   explored: Size = 0,           // How many of those slots have been explored.
 }
 
+// Whether a finished search got here with a deadline running.
+pub fn Place.has_wait(self) -> Bool { @situation.is_waiting and @explored > 0 }
+
 pub data Survey { exits: List<Exit>, endings: List<Move> }
 pub data Exit { move: Move, target: Size }
 pub data Node { place: Size, slot: Size }

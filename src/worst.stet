@@ -7,6 +7,7 @@ import ./budget { Budget, OutOfBudget }
 import ./cases
 import ./checker { Verdict }
 import ./deadlines
+import ./endless
 import ./model { Deadline, Goal, Model }
 import ./network { Move, Network }
 import ./replay { Trace }
@@ -33,6 +34,10 @@ pub fn measure(
 }
 
 fn find(model: Model, deadline: Deadline, is_broken: Bool, edit budget: Budget) -> Worst {
+  if is_broken and endless.has_endless_wait(model, deadline, edit budget) {
+    return :beyond_any_limit
+  }
+
   goal = Goal.limit(:deadline(Deadline { ..deadline, time: max_ticks, is_strict: false }))
   network = Network(model, goal)
   :exhausted(places) = search.explore(network, edit budget) else return :beyond_any_limit

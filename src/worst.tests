@@ -141,3 +141,82 @@ test "a budget that's too small gives no worst time, and never the wrong one" {
   answers = List.filled_by(30, size => worst_of(text, 40 * size))
   expect answers.chunks_by(answer => answer[..]).map(run => run[0]) == ["undecided", "32s"]
 }
+
+// The wait is for M to get from its first state, `a`, to `done`.
+fn wait_in(body: Str, others: Str = "", budget_size: Size = 100_000) -> Text {
+  text = """
+    signal scan
+    machine M \{ clock t, u {body} state done }
+    {others}
+    limit l: after M.a expect M.done within 0s
+    """
+  worst_of(text, budget_size)
+}
+
+fn scanner(guard: Str) -> Text {
+  "machine Plc \{ clock t state on while t <= 20ms on -> on when t {guard} send scan reset t }"
+}
+
+const scan_guards = ["== 20ms", ">= 15ms", "> 0s", ">= 0s"]
+
+test "a response that may never come is found on a small budget, though a scan goes on" {
+  body = each(
+    "state a a -> done",
+    "state a a -> done when t >= 1s",
+    "state a a -> done receive scan when t < 10ms",
+    "state a while t <= 2s state b a -> b when t >= 1s a -> done",
+    "state a while t <= 2s a -> a when t >= 1s reset t a -> done",
+    "state a while t <= 1s state b while t < 1s a -> b reset t b -> a reset t b -> done",
+  )
+  expect wait_in(body, scanner(each(scan_guards)), 5000) == "over 1000h"
+}
+
+test "a scan doesn't make a wait endless" {
+  guard = each(scan_guards)
+  expect wait_in("state a while t <= 2s a -> done", scanner(guard)) == "2s"
+  expect wait_in("state a a -> done receive scan when t > 1s", scanner(guard)) == "1.02s"
+}
+
+test "a circle that has to end by some time isn't endless" {
+  (body, wanted) = each(
+    ("state a while t <= 2s a -> a", "2s"),
+    ("state a while t < 2s a -> a when u > 0s reset u", "just under 2s"),
+    ("state a while u <= 1s a -> a when t <= 2s reset u", "3s"),
+    ("state a while t <= 1s a -> a when t <= 0s reset t", "1s"),
+    ("state a while t <= 0s state b while t <= 1s a -> a reset t a -> b b -> done", "1s"),
+  )
+  expect wait_in("{body} a -> done") == wanted
+}
+
+test "a circle is endless though each lap is shorter than a tick" {
+  expect wait_in("state a while t < 1us a -> a reset t a -> done") == "over 1000h"
+}
+
+test "a circle that takes time is found beside one that takes none" {
+  edges = each("a -> b when t <= 0s a -> b reset t", "a -> b reset t a -> b when t <= 0s")
+  expect wait_in("state a while t <= 1s state b while t <= 0s {edges} b -> a reset t a -> done")
+    == "over 1000h"
+}
+
+test "a circle isn't endless if its clocks drift apart until it has to be left" {
+  expect worst_of("""
+    machine M \{
+      clock t, u
+      state start while t <= 10ms state a while t <= 100ms state b while u <= 99ms state done
+      start -> b when t == 10ms reset t
+      b -> a when u == 99ms and t < 100ms reset u
+      a -> b when t == 100ms and u < 20ms reset t
+      a -> done when t == 100ms and u >= 20ms
+    }
+    limit l: after M.start expect M.done within 0s
+    """)
+    == "1.01s"
+}
+
+test "waits that follow one another for ever aren't one endless wait" {
+  expect worst_of("""
+    machine M \{ clock t state a while t <= 2s state b while t <= 1s a -> b reset t b -> a reset t }
+    limit l: after M.a expect M.b within 1s
+    """)
+    == "2s"
+}
