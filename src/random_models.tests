@@ -57,6 +57,26 @@ pub fn cramped_model(seed: Int) -> Model {
   Model { clocks: ["M0.t0", "M0.t1"], signals: ["p"], machines: [machine] }
 }
 
+// A cramped model whose every state has a `while`, and a deadline for it to reach its last one. So
+// only a circle can make that wait endless.
+pub fn circling_model(seed: Int) -> Model {
+  var made = cramped_model(seed)
+  var maker = Maker { rng: random.new(~seed), unit: 1, machines: 1, owners: [0, 0] }
+  for edit state in made.machines[0].states {
+    if not state.stay.is_empty() { continue }
+    state.stay.push(ClockTest { clock: maker.clock(0), relation: :at_most, time: maker.time(0) })
+  }
+
+  for edit edge in made.machines[0].edges {
+    if maker.rng.chance(0.6) { edge.guard = :clock(maker.clock_test(0)) }
+  }
+
+  (trigger, response) = (Event.condition(:in_state(0, 0)), Event.condition(:in_state(0, 2)))
+  deadline = Deadline { trigger, response, time: maker.time(0), is_strict: false }
+  made.limits.push(Limit { name: "gets_there", rule: :deadline(deadline) })
+  made
+}
+
 fn Maker.pick<T: Copy>(edit self, choices: [T]) -> T { choices[@rng.below(choices.size)] }
 
 fn Maker.time(edit self, least: Int, most: Int = longest_time) -> Ticks {

@@ -2,7 +2,8 @@
 //
 // It visits regions one at a time. Clock values behave alike if they have the same whole ticks, and
 // their fractions are in the same order (Alur and Dill, 1994).
-import ./model { Condition, Edge, Event, Model, Relation, Rule, Sum }
+import graph
+import ./model { Condition, Deadline, Edge, Event, Model, Relation, Rule, Sum }
 import ./random_models { longest_time }
 import ./replay { Snapshot }
 
@@ -31,6 +32,59 @@ fn Region.breaks(self, model: Model, rule: Rule) -> Bool {
       @is_timing and @compare(model.clocks.size, too_late, deadline.time)
     }
   }
+}
+
+// The longest wait is `ticks` long, or comes as near to that as you like.
+pub type Longest = no_wait | exactly(ticks: Int) | just_under(ticks: Int) | endless
+
+// This lets the checker's clock tick for as long as a trigger is unanswered, and counts the ticks.
+pub fn longest_wait(model: Model, deadline: Deadline) -> Longest {
+  ticker = model.clocks.size
+  var waiting = reachable(model, :deadline(deadline))
+    .keys()
+    .filter(region => region.is_timing and region.clocks[ticker] == Reading {})
+  var numbers = Map.of_pairs(List.filled_by(waiting.size, at => (waiting[at], at)))
+  var links = List<(Int, Int, Bool)>(), from = 0
+  while from < waiting.size {
+    for (next, ticks) in waiting[from].still_waiting(model, deadline) {
+      to = numbers.get_or_insert(next, waiting.size)
+      if to == waiting.size { waiting.push(next) }
+      links.push((from, to, ticks))
+    }
+
+    from += 1
+  }
+
+  shape = graph.Graph.from_edges(waiting.size, links.map(link => (link.0, link.1)))
+    else panic("links join regions")
+  circles = shape.strongly_connected_components().labels
+  if links.any(link => link.2 and circles[link.0] == circles[link.1]) { return :endless }
+
+  var counts = List.filled(waiting.size, 0), has_changed = true
+  while has_changed {
+    has_changed = false
+    for (source, target, ticks) in links {
+      has_changed |= counts[source] + Int(ticks) > counts[target]
+      counts[target] = max(counts[target], counts[source] + Int(ticks))
+    }
+  }
+
+  waits = List.filled_by(waiting.size, at => (counts[at], waiting[at].clocks[ticker].rank > 0))
+  (whole, has_fraction) = waits.max() else return :no_wait
+  if has_fraction { :just_under(whole + 1) } else { :exactly(whole) }
+}
+
+// The regions that come next without a response, and whether the checker's clock ticks on the way.
+fn Region.still_waiting(self, model: Model, deadline: Deadline) -> List<(Region, Bool)> {
+  var found = List<(Region, Bool)>(), later = @later()
+  ticks = replace(edit later.clocks[model.clocks.size].whole, 0) == 1
+  if later.may_stay(model) { found.push((later, ticks)) }
+  for step in @steps(model) {
+    next = @after(model, step) else continue
+    if not next.shows(deadline.response, step[0].1.sends) { found.push((next, false)) }
+  }
+
+  found
 }
 
 pub fn has_faulty_step(model: Model) -> Bool {

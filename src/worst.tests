@@ -1,4 +1,8 @@
+import ./model { Rule }
+import ./model_text
 import ./parser
+import ./random_models
+import ./regions { Longest }
 
 fn Worst.summary(self) -> Text {
   match self {
@@ -219,4 +223,75 @@ test "waits that follow one another for ever aren't one endless wait" {
     limit l: after M.a expect M.b within 1s
     """)
     == "2s"
+}
+
+// What should be measured if each of the plain checker's ticks is stretched to `unit`.
+fn expected_summary(longest: Longest, unit: Int) -> Text {
+  match longest {
+    :no_wait => "no wait"
+    :endless => "over 1000h"
+    :exactly(ticks) | :just_under(ticks) if ticks * unit > 3_600_000_000_000 => "over 1000h"
+    :exactly(ticks) => times.seconds_text(ticks * unit)
+    :just_under(ticks) => "just under {times.seconds_text(ticks * unit)}"
+  }
+}
+
+// Measuring doesn't rely on a model's being sound, so this measures faulty ones too.
+fn expect_worst(model: Model, rule: Rule, longest: Longest, unit: Int) {
+  :deadline(deadline) = rule else panic("only a deadline is measured")
+  verdict = checker.check_limit(model, rule, :proved(false), 100_000)
+  found = measure(model, deadline, :proved(false), verdict, 100_000).summary()
+  if found != expected_summary(longest, unit) {
+    panic("the plain checker says {longest}, and not '{found}', for\n{model_text.text_of(model)}")
+  }
+}
+
+fn kind_of(longest: Longest) -> Text { "{longest}".cut('(').0 }
+
+// Returns the kind of each of the model's worst times.
+fn compare_with_regions(seed: Int) -> List<Text> {
+  plain = random_models.random_model(seed)
+  var kinds = List<Text>()
+  for at, limit in plain.limits {
+    :deadline(deadline) = limit.rule else continue
+    longest = regions.longest_wait(plain, deadline)
+    kinds.push(kind_of(longest))
+    for unit in random_models.units {
+      stretched = random_models.random_model(seed, unit)
+      expect_worst(stretched, stretched.limits[at].rule, longest, unit)
+    }
+  }
+
+  kinds
+}
+
+fn compare_circling(seed: Int) -> Text {
+  circling = random_models.circling_model(seed)
+  :deadline(deadline) = circling.limits[0].rule else panic("its limit is a deadline")
+  longest = regions.longest_wait(circling, deadline)
+  expect_worst(circling, :deadline(deadline), longest, 1)
+  kind_of(longest)
+}
+
+test "worst times match the plain checker's" (seed: Int) {
+  set_time_limit(120s)
+  _ = compare_with_regions(seed)
+  _ = compare_circling(seed)
+}
+
+test "so do those of a fixed set of models, which has plenty of each kind" {
+  set_time_limit(120s)
+  var counts = Map<Text, Int>()
+  for seed in 0..80 {
+    for kind in compare_with_regions(seed) { counts.increment(kind) }
+  }
+
+  expect counts.size == 4 and counts.values().all(count => count >= 10)
+}
+
+test "so do those of a fixed set in which only a circle can make a wait endless" {
+  set_time_limit(120s)
+  var counts = Map<Text, Int>()
+  for seed in 0..5000 { counts.increment(compare_circling(seed)) }
+  expect counts.size == 3 and counts.values().all(count => count >= 500)
 }
