@@ -41,6 +41,10 @@ pub fn Bound.is_strict(self) -> Bool { @code.floor_mod(2) == 0 }
 
 pub fn Bound.ticks(self) -> Int {
   require not @is_unbounded()
+  claim every gap: Gap {
+    @allows(gap)
+      == if @is_strict() { gap.units < result * gap.scale } else { gap.units <= result * gap.scale }
+  }
 
   @code.floor_div(2)
 }

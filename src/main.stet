@@ -102,6 +102,13 @@ spec fn is_limit_kept(model: Model, name: Str) -> Bool {
   }
 }
 
+spec fn is_worst_of(model: Model, name: Str, answer: Worst) -> Bool {
+  opaque
+  any limit in model.limits {
+    limit.name == name and limit.rule is :deadline(deadline) and answer.is_true(model, deadline)
+  }
+}
+
 fn check_all(model: Model, names: [Text], budget_size: Size, should_measure: Bool) -> Standing {
   claim if succeeds and result is :proved { is_all_kept(model, names) }
   claim if succeeds and result is :proved { checker.check_soundness returned :proved(_) }
@@ -122,13 +129,24 @@ fn check_all(model: Model, names: [Text], budget_size: Size, should_measure: Boo
     }
   }
 
+  // So is a worst time. One that's undecided never goes with exit code 0.
+  claim before report.verdict_text(_, name, _, longest) {
+    if longest is some(answer) and answer is not :undecided {
+      checker.check_soundness returned :proved(_) and is_worst_of(model, name, answer)
+    }
+  }
+
+  claim if succeeds and result is :proved { worst.measure never returned :undecided }
+
   limits = chosen_limits(model, names)
   soundness = checker.check_soundness(model, budget_size)
   print(report.soundness_text(model, soundness))
   var standing = Standing.proved.with_verdict(soundness)
   for at, limit in limits {
     invariant if standing is :proved {
-      soundness is :proved(_) and budget.Budget.spend never failed
+      soundness is :proved(_)
+        and budget.Budget.spend never failed
+        and worst.measure never returned :undecided
     }
 
     invariant if standing is :proved {
@@ -143,6 +161,7 @@ fn check_all(model: Model, names: [Text], budget_size: Size, should_measure: Boo
       none
     }
 
+    prove if longest is some(answer) { is_worst_of(model, limit.name, answer) }
     print(report.verdict_text(model, limit.name, verdict, longest))
     standing = standing.with_verdict(verdict).with_worst(longest)
   }

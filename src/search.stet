@@ -3,7 +3,8 @@ import ./budget { Budget }
 import ./cases { Case, Situation }
 import ./ceilings
 import ./deadlines
-import ./model { Action }
+import ./meaning
+import ./model { Action, Deadline }
 import ./network { Move, Network, Outlook }
 import ./runs { Step }
 import ./zone_sets { ZoneSet }
@@ -80,7 +81,11 @@ pub spec fn is_start(point: Point, width: Int) -> Bool {
 // An exhausted search holds every point that any run of moves and delays can reach, and none of
 // them is an ending. So no run of the model breaks the goal.
 pub fn explore(network: Network, edit budget: Budget) -> Outcome {
-  claim if succeeds and result is :exhausted(_) { runs.is_kept(network.model, network.goal) }
+  claim if succeeds and result is :exhausted(_) and network.is_timed {
+    runs.is_kept(network.model, network.goal)
+  }
+
+  claim if succeeds and result is :exhausted(places) { is_exhausted(network, places) }
   claim if succeeds and result is :exhausted(places) {
     every point: Point {
       if is_start(point, network.width) { has_arrived(places, 0, point) }
@@ -113,7 +118,7 @@ pub fn explore(network: Network, edit budget: Budget) -> Outcome {
   }
 
   proof ends_exhausted(search)
-  proof keeps_goal(network, search.places)
+  proof if network.is_timed { keeps_goal(network, search.places) }
   :exhausted(search.places)
 }
 

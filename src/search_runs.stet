@@ -23,7 +23,7 @@ spec fn records(places: [Place], survey: Survey, outlook: Outlook) -> Bool {
     }
 }
 
-spec fn is_exhausted(network: Network, places: [Place]) -> Bool {
+pub spec fn is_exhausted(network: Network, places: [Place]) -> Bool {
   opaque
   is_faithful(network, places)
     and places.size > 0
@@ -110,6 +110,7 @@ proof fn is_surveyed(network: Network, places: [Place], spot: Spot) {
   require is_exhausted(network, places), is_reached(network, places, spot)
   claim not network.is_breach(places[spot.number].situation, spot.point)
   claim is_followed(places, spot.number, spot.point)
+  claim places[spot.number].zones.has(spot.point)
 }
 
 proof fn has_step(network: Network, places: [Place], spot: Spot, actions: [Action]) {
@@ -257,7 +258,7 @@ proof fn has_run(network: Network, places: [Place], scale: Int, steps: [Step]) {
 }
 
 proof fn keeps_goal(network: Network, places: [Place]) {
-  require is_exhausted(network, places)
+  require is_exhausted(network, places), network.is_timed
   claim runs.is_kept(network.model, network.goal)
 
   prove every run: runs.Run { not runs.breaks(network.model, network.goal, run) } by {
@@ -268,6 +269,39 @@ proof fn keeps_goal(network: Network, places: [Place]) {
       prove every spot: Spot {
         if is_end_of(network, places, spot, run.scale, run.steps) {
           not runs.breaks(network.model, network.goal, run)
+        }
+      } by {
+        is_surveyed(network, places, spot)
+      }
+    }
+  }
+}
+
+// No point of the places has waited too long for the limit.
+pub spec fn are_in_time(network: Network, places: [Place], limit: Deadline) -> Bool {
+  every place in places, point: Point {
+    if place.situation.is_waiting and place.zones.has(point) {
+      not meaning.is_too_long(network.timed(point), point.scale, limit)
+    }
+  }
+}
+
+// A search for one deadline also settles any other with the same waits.
+pub proof fn keeps_limit(network: Network, places: [Place], limit: Deadline) {
+  require is_exhausted(network, places), are_in_time(network, places, limit)
+  require network.goal is :limit(:deadline(searched)) and runs.has_same_waits(searched, limit)
+  claim runs.is_kept(network.model, :limit(:deadline(limit)))
+
+  :limit(:deadline(searched)) = network.goal else return
+  prove every run: runs.Run {
+    not runs.breaks(network.model, :limit(:deadline(limit)), run)
+  } by {
+    if run.scale > 0 and runs.is_possible(network.model, run.scale, run.steps) {
+      has_run(network, places, run.scale, run.steps)
+      runs.waits_alike(network.model, searched, limit, run.scale, run.steps)
+      prove every spot: Spot {
+        if is_end_of(network, places, spot, run.scale, run.steps) {
+          not runs.breaks(network.model, :limit(:deadline(limit)), run)
         }
       } by {
         is_surveyed(network, places, spot)

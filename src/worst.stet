@@ -8,17 +8,54 @@ import ./cases
 import ./checker { Verdict }
 import ./deadlines
 import ./endless
+import ./meaning
 import ./model { Deadline, Goal, Model }
 import ./network { Move, Network }
 import ./replay { Trace }
+import ./runs
 import ./search { Node, Place, Stage }
 import ./times { max_ticks, ticks_per_millisecond }
-import ./zones { zero_clock }
+import ./zones { Point }
 
 pub type Worst = measured(Measurement) | beyond_any_limit | no_wait | undecided
 
 // The worst time is that of the tightest limit that holds, which is strict if no run reaches it.
 pub data Measurement { limit: Deadline, tightest: Deadline, trace: Trace }
+
+// What an answer says of the runs of a model.
+pub spec fn Worst.is_true(self, model: Model, deadline: Deadline) -> Bool {
+  opaque
+  match self {
+    :measured(found) => found.limit == deadline
+      and runs.has_same_waits(found.tightest, deadline)
+      and runs.is_kept(model, :limit(:deadline(found.tightest)))
+      and is_never_tighter(model, found.tightest)
+      and is_worst_run(model, found)
+    // Even a wait that ends at once breaks `before 0s`.
+    :no_wait =>
+      runs.is_kept(model, :limit(:deadline(Deadline { ..deadline, time: 0, is_strict: true })))
+    :beyond_any_limit | :undecided => true
+  }
+}
+
+spec fn is_never_tighter(model: Model, tightest: Deadline) -> Bool {
+  every other: Deadline {
+    if runs.is_tighter(other, tightest) { not runs.is_kept(model, :limit(:deadline(other))) }
+  }
+}
+
+// The trace is a run of the model that ends in a wait of the worst time, or if no run reaches that,
+// at most 1ms short of it. If any run breaks the limit, this one does.
+spec fn is_worst_run(model: Model, found: Measurement) -> Bool {
+  Measurement { limit, tightest, trace } = found
+  scale = replay.exact(trace.run).scale
+  shortfall = if tightest.is_strict { 1000 } else { 0 }
+  trace.finding is :missed(mark, waited)
+    and runs.has_same_waits(mark, tightest)
+    and trace.is_true(model, :limit(:deadline(mark)))
+    and waited >= (tightest.time - shortfall) * scale
+    and (runs.is_kept(model, :limit(:deadline(limit))) or meaning.is_too_long(waited, scale, limit))
+}
 
 // `soundness` and `verdict` are the verdicts on the model and on the deadline.
 pub fn measure(
@@ -28,12 +65,21 @@ pub fn measure(
   verdict: Verdict,
   budget_size: Size,
 ) -> Worst {
+  claim result.is_true(model, deadline)
+  claim if result is not :undecided {
+    soundness is :proved(_) and verdict is :proved(_) | :broken(_) and Budget.spend never failed
+  }
+
   if soundness is not :proved(_) or verdict is :out_of_budget | :unfounded { return :undecided }
   var budget = Budget(budget_size)
   find(model, deadline, verdict is :broken(_), edit budget) catch OutOfBudget {} { :undecided }
 }
 
 fn find(model: Model, deadline: Deadline, is_broken: Bool, edit budget: Budget) -> Worst {
+  claim if succeeds {
+    result.is_true(model, deadline) and Budget.spend never failed
+  }
+
   if is_broken and endless.has_endless_wait(model, deadline, edit budget) {
     return :beyond_any_limit
   }
@@ -41,20 +87,39 @@ fn find(model: Model, deadline: Deadline, is_broken: Bool, edit budget: Budget) 
   goal = Goal.limit(:deadline(Deadline { ..deadline, time: max_ticks, is_strict: false }))
   network = Network(model, goal)
   :exhausted(places) = search.explore(network, edit budget) else return :beyond_any_limit
-  (node, bound) = longest_wait(places, network.stopwatch()) else return :no_wait
+  (node, bound) = longest_wait(places, network.stopwatch()) else {
+    proof search.keeps_limit(network, places, Deadline { ..deadline, time: 0, is_strict: true })
+    return :no_wait
+  }
+
   tightest = Deadline { ..deadline, time: bound.ticks(), is_strict: bound.is_strict() }
-  trace = trace_to(model, places, node, trace_mark(tightest, deadline, is_broken))
+  proof search.keeps_limit(network, places, tightest)
+  confirm_tightest(model, places, node, tightest)
+  trace = trace_to(model, places, node, trace_mark(tightest, deadline))
+  proof runs.keeps_looser(model, tightest, deadline)
   :measured(Measurement { limit: deadline, tightest, trace })
 }
 
 // The first node in which the stopwatch runs for longest, and the bound on it there.
 fn longest_wait(places: [Place], stopwatch: Size) -> (Node, Bound)? {
+  claim every place in places { is_covered(result, place, place.zones.slots.size, stopwatch) }
+
   var longest: (Node, Bound)? = none
   for number, place in places {
+    invariant every each in places[..number] {
+      is_covered(longest, each, each.zones.slots.size, stopwatch)
+    }
+
     if not place.situation.is_waiting { continue }
     for slot, kept in place.zones.slots {
+      invariant every each in places[..number] {
+        is_covered(longest, each, each.zones.slots.size, stopwatch)
+      }
+
+      invariant is_covered(longest, place, slot, stopwatch)
+
       zone = kept else continue
-      bound = zone.at(stopwatch, zero_clock)
+      bound = zone.upper_bound(stopwatch)
       if longest is some((_, known)) and not known.is_tighter_than(bound) { continue }
       longest = (Node { place: number, slot }, bound)
     }
@@ -63,19 +128,42 @@ fn longest_wait(places: [Place], stopwatch: Size) -> (Node, Bound)? {
   longest
 }
 
+// The bound holds for every wait in the place's first `count` slots.
+spec fn is_covered(longest: (Node, Bound)?, place: Place, count: Int, stopwatch: Size) -> Bool {
+  every at, kept in place.zones.slots, point: Point {
+    if at < count and place.situation.is_waiting and kept is some(zone) and zone.has(point) {
+      longest is some((_, bound)) and bound.allows(point.gap(stopwatch, 0))
+    }
+  }
+}
+
+// Replays a run that breaks the next tighter limit. The trace that's printed may stop short of
+// that.
+fn confirm_tightest(model: Model, places: [Place], node: Node, tightest: Deadline) {
+  claim is_never_tighter(model, tightest)
+
+  tighter = Deadline {
+    ..tightest,
+    time: tightest.time - Int(tightest.is_strict),
+    is_strict: not tightest.is_strict,
+  }
+
+  trace = trace_to(model, places, node, tighter)
+  proof runs.breaks_tighter(model, tighter, replay.exact(trace.run))
+}
+
 // The trace of a worst run goes on until it breaks this limit.
-fn trace_mark(tightest: Deadline, deadline: Deadline, is_broken: Bool) -> Deadline {
+fn trace_mark(tightest: Deadline, deadline: Deadline) -> Deadline {
   if not tightest.is_strict { return Deadline { ..tightest, is_strict: true } }
   nearly = max(tightest.time - ticks_per_millisecond, 0)
-  if is_broken and deadline.time >= nearly {
-    deadline
-  } else {
-    Deadline { ..tightest, time: nearly }
-  }
+  is_narrowly_broken = nearly <= deadline.time < tightest.time
+  if is_narrowly_broken { deadline } else { Deadline { ..tightest, time: nearly } }
 }
 
 // A run that goes to the node, and waits there until it breaks the limit.
 fn trace_to(model: Model, places: [Place], node: Node, limit: Deadline) -> Trace {
+  claim result.is_true(model, :limit(:deadline(limit)))
+
   goal = Goal.limit(:deadline(limit))
   [guard] = cases.of_test(deadlines.in_time(limit, model.clocks.size), false)
     else panic("being late is a single case")

@@ -275,8 +275,8 @@ fn compare_circling(seed: Int) -> Text {
 
 test "worst times match the plain checker's" (seed: Int) {
   set_time_limit(120s)
-  _ = compare_with_regions(seed)
-  _ = compare_circling(seed)
+  expect compare_with_regions(seed) succeeds
+  expect compare_circling(seed) succeeds
 }
 
 test "so do those of a fixed set of models, which has plenty of each kind" {

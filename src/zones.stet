@@ -55,6 +55,15 @@ pub inline fn Zone.at(self, left: Size, right: Size) -> Bound {
   @cells[left * @width + right]
 }
 
+pub fn Zone.upper_bound(self, clock: Size) -> Bound {
+  require clock < @width
+  claim every point: Point {
+    if @has(point) { result.allows(point.gap(clock, 0)) }
+  }
+
+  @at(clock, zero_clock)
+}
+
 inline fn Zone.set(edit self, left: Size, right: Size, bound: Bound) {
   proved require left < @width, right < @width
   claim @width == old @width
