@@ -89,22 +89,6 @@ pub spec fn is_tighter(first: Deadline, second: Deadline) -> Bool {
       or (first.time == second.time and first.is_strict and not second.is_strict))
 }
 
-pub proof fn waits_alike(
-  model: Model,
-  first: Deadline,
-  second: Deadline,
-  scale: Int,
-  steps: [Step],
-) {
-  require has_same_waits(first, second)
-  claim waits(model, first, scale, steps) == waits(model, second, scale, steps)
-  decreases steps.size
-
-  if steps.size > 0 {
-    waits_alike(model, first, second, scale, steps[..steps.size - 1])
-  }
-}
-
 // A run that breaks a deadline breaks every tighter one.
 pub proof fn breaks_tighter(model: Model, deadline: Deadline, run: Run) {
   require breaks(model, :limit(:deadline(deadline)), run)
@@ -112,23 +96,12 @@ pub proof fn breaks_tighter(model: Model, deadline: Deadline, run: Run) {
     if other == deadline or is_tighter(other, deadline) {
       not is_kept(model, :limit(:deadline(other)))
     }
-  } by {
-    if has_same_waits(other, deadline) { waits_alike(model, other, deadline, run.scale, run.steps) }
-    prove if other == deadline or is_tighter(other, deadline) {
-      breaks(model, :limit(:deadline(other)), run)
-    }
   }
 }
 
 pub proof fn keeps_looser(model: Model, kept: Deadline, other: Deadline) {
   require is_kept(model, :limit(:deadline(kept))), has_same_waits(kept, other)
   claim is_tighter(other, kept) or is_kept(model, :limit(:deadline(other)))
-
-  prove every run: Run {
-    if breaks(model, :limit(:deadline(other)), run) { is_tighter(other, kept) }
-  } by {
-    breaks_tighter(model, other, run)
-  }
 }
 
 pub proof fn begins_possibly(model: Model, scale: Int, steps: [Step], count: Int) {

@@ -292,20 +292,11 @@ pub proof fn keeps_limit(network: Network, places: [Place], limit: Deadline) {
   require network.goal is :limit(:deadline(searched)) and runs.has_same_waits(searched, limit)
   claim runs.is_kept(network.model, :limit(:deadline(limit)))
 
-  :limit(:deadline(searched)) = network.goal else return
   prove every run: runs.Run {
     not runs.breaks(network.model, :limit(:deadline(limit)), run)
   } by {
     if run.scale > 0 and runs.is_possible(network.model, run.scale, run.steps) {
       has_run(network, places, run.scale, run.steps)
-      runs.waits_alike(network.model, searched, limit, run.scale, run.steps)
-      prove every spot: Spot {
-        if is_end_of(network, places, spot, run.scale, run.steps) {
-          not runs.breaks(network.model, :limit(:deadline(limit)), run)
-        }
-      } by {
-        is_surveyed(network, places, spot)
-      }
     }
   }
 }

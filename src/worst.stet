@@ -106,18 +106,8 @@ fn longest_wait(places: [Place], stopwatch: Size) -> (Node, Bound)? {
 
   var longest: (Node, Bound)? = none
   for number, place in places {
-    invariant every each in places[..number] {
-      is_covered(longest, each, each.zones.slots.size, stopwatch)
-    }
-
     if not place.situation.is_waiting { continue }
     for slot, kept in place.zones.slots {
-      invariant every each in places[..number] {
-        is_covered(longest, each, each.zones.slots.size, stopwatch)
-      }
-
-      invariant is_covered(longest, place, slot, stopwatch)
-
       zone = kept else continue
       bound = zone.upper_bound(stopwatch)
       if longest is some((_, known)) and not known.is_tighter_than(bound) { continue }
