@@ -47,7 +47,9 @@ pub fn has_endless_wait(model: Model, deadline: Deadline, edit budget: Budget) -
   var walk = Walk { places, stopwatch, ways_on }
   for number, place in places {
     if walk.ways_on[number].is_empty() { continue }
-    for kept in place.zones.slots {
+
+    // The last zones to be found are the likeliest to be on a circle, and not on the way to one.
+    for kept in reverse place.zones.slots {
       zone = kept else continue
       if walk.finds_circle_from(Spot { place: number, zone }, edit budget) { return true }
     }

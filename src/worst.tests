@@ -140,6 +140,17 @@ fn retries(limit: Str) -> Text {
     """
 }
 
+test "a deadline that's proved on some budget can be measured on it too" {
+  for size in 0..200 {
+    parsed = parser.parse(retries("within 40s"))
+    :deadline(deadline) = parsed.limits[0].rule else panic("the limit is a deadline")
+    verdict = checker.check_limit(parsed, :deadline(deadline), :proved(false), 5 * size)
+    expect (measure(parsed, deadline, :proved(false), verdict, 5 * size) is :measured(_))
+      == (verdict is :proved(_))
+    if size == 199 { expect verdict is :proved(_) }
+  }
+}
+
 test "a budget that's too small gives no worst time, and never the wrong one" {
   text = retries(each("within 1s", "within 40s"))
   answers = List.filled_by(30, size => worst_of(text, 40 * size))

@@ -4,10 +4,10 @@ set -e
 set -u
 
 # Checks the file `model`, and leaves what's printed in `out`. Each model takes a few seconds at
-# most, so a run that's still going after a minute is ended, with code 124.
+# most, so a run that's still going after a minute is ended, with code 124. $2 may be an option.
 expect_exit() {
   code=0
-  timeout 60 "$PROGRAM" model > out || code=$?
+  timeout 60 "$PROGRAM" model ${2:-} > out || code=$?
   [ "$code" = "$1" ] || { echo "expected exit code $1, but got $code: $(head -5 out)"; exit 1; }
 }
 
@@ -87,3 +87,34 @@ limit far: never n == 1000000000
 END
 expect_exit 3
 expect_text 'UNDECIDED: far (the budget ran out'
+
+# Writes a model in which a 20ms scan goes on while M, with the given body, is waited for.
+scanned_wait() {
+  cat > model <<END
+machine Plc { clock t state on while t <= 20ms on -> on when t == 20ms reset t }
+machine M { clock t $1 state done }
+limit l: after M.a expect M.done within 1s
+END
+}
+
+# A worst run of 180,000 steps.
+scanned_wait 'state a while t < 1h a -> done'
+expect_exit 1 --worst
+expect_text 'worst: just under 3600s, 3599s too long'
+expect_text 'There has been no response for 3599.999s'
+
+# An endless wait whose circle has 180,000 steps.
+scanned_wait 'state a while t <= 1h a -> a when t == 1h reset t a -> done'
+expect_exit 1 --worst
+expect_text 'worst: over 1000h'
+
+# An endless wait whose circle only comes after most of the default budget.
+scanned_wait 'state a a -> done when t >= 8h'
+expect_exit 1 --worst
+expect_text 'worst: over 1000h'
+
+# A wait that's too long to measure on the default budget, though its limit is soon broken.
+scanned_wait 'state a while t <= 1min state b while t <= 1min a -> b reset t b -> done'
+expect_exit 1 --worst
+expect_text 'BROKEN: l'
+expect_text 'worst: undecided'
