@@ -7,10 +7,11 @@ possible delays, or prints steps and exact delays that break it.
     stet release -o out/ontime
     out/ontime examples/robot.ontime
     out/ontime examples/robot.ontime --limit vacuum_stops --budget 10000
+    out/ontime examples/robot.ontime --worst
 
 | Exit code | Meaning |
 |-|-|
-| 0 | The model is sound, and every limit that was checked is proved. |
+| 0 | The model is sound, and every limit that was checked is proved, and no worst time is undecided. |
 | 1 | A limit is broken, or the model has a fault. A trace is printed. |
 | 2 | The model or the command line couldn't be read, or the output couldn't be written. |
 | 3 | Nothing was found broken, but the budget ran out, so something is undecided. |
@@ -83,6 +84,40 @@ limit on memory or time. Using it all can take a few gigabytes, and about ten wi
 work grows steeply with the clocks that run independently: five free-running two-state machines take
 seconds, and six take minutes at least.
 
+## The worst response time
+
+`--worst` adds a line under each deadline's verdict, with the longest that any run waits for the
+response. The limit's own time doesn't cap it. For the model above, `stops` becomes:
+
+```
+BROKEN: stops
+  worst: just under 2.1s, 0.1s too long
+  delay      time      step
+  +180.001s  180.001s  Meter: flowing -> dry, sends flow_ends (line 8)
+                         Vacuum: on -> filtering, receives flow_ends (line 17)
+  +1.2s      181.201s  Vacuum: filtering -> venting (line 18)
+  +0.899s    182.1s    (time passes)
+  There has been no response for 2.099s, but one was due within 2s.
+  States: Meter.dry, Vacuum.venting
+  Clocks: Meter.t = 182.1s, Vacuum.t = 0.899s
+```
+
+| Line | Meaning |
+|-|-|
+| `worst: 2s, 0.5s to spare` | Some run waits exactly 2s, and none longer. `within 2s` is the tightest limit that holds. |
+| `worst: just under 2.1s, 0.1s too long` | Runs come as near as you like, but none reaches it. `before 2.1s` is the tightest. |
+| `worst: over 1000h` | No limit would hold, as when the response may never come. |
+| `worst: no wait` | The deadline never starts to run. |
+| `worst: undecided` | The model isn't known to be sound, the limit is undecided, or the budget ran out while measuring. |
+
+The first two come with the trace of a worst run, under a proved limit too. For `just under`, it ends
+at most 1ms short. With the other three, a broken limit keeps its usual trace.
+
+Each deadline is measured on a budget of its own, of the size that `--budget` gives. A proved deadline
+takes as much to measure as it did to prove. A broken one takes what proving its worst time would,
+after a search for a wait that never ends. So a wait that does end can be undecided though its limit
+is soon broken, as with two stages of up to a minute each beside a 20ms scan.
+
 ## What's proved, and what isn't
 
 src/meaning.stet and src/runs.stet say what a step and a run of a model are, with no zones, and with
@@ -99,9 +134,12 @@ only as right as those two files.
   found nothing. That this search finds all that it should is only tested.
 - A limit is called proved only if the model was called sound, and neither is said if the budget ran
   out at any point in its check.
-- Once the command line has been accepted, the exit code is 0 only if the model was called sound and
-  no run breaks any chosen limit. If all the verdicts are printed, it's 1 just when one of them is a
-  counterexample.
+- No run waits longer than a worst time, or reaches one that's `just under`. With `no wait`, no run
+  ever has a trigger unanswered. These answers are given only if the model was called sound, and the
+  budget didn't run out while measuring.
+- Once the command line has been accepted, the exit code is 0 only if the model was called sound, no
+  run breaks any chosen limit, and no worst time is undecided. If all the verdicts are printed, it's
+  1 just when one of them is a counterexample.
 
 **Checked on every run,** and the command panics if a check fails:
 
@@ -110,6 +148,10 @@ only as right as those two files.
   the model allows, with every `when` and `while` met along the way, and that does break the limit
   or end in a faulty step. The exception is a trace to where time stops. There it confirms the run,
   and that the machines can't wait another microsecond, but not that no step would free them.
+- The trace of a worst run is replayed in the same way. It ends in a wait of the worst time, or at
+  most 1ms less for `just under`, and it breaks the limit if any run does.
+- A worst time that's given as a time isn't overstated. A run that breaks every tighter limit is
+  replayed too, though it isn't printed.
 - The parsed model has what the proofs rely on, such as only upper bounds in a `while`.
 
 **Only tested:**
@@ -117,11 +159,13 @@ only as right as those two files.
 - Reading a model. Random models are written out as text, and have to read back unchanged.
 - Finding where time stops, and that it really has stopped at the end of such a trace.
 - That a check comes to a verdict, and doesn't panic or use up its budget for no reason. That
-  includes finding delays for every counterexample.
+  includes finding delays for every counterexample, and measuring a worst time.
+- That `over 1000h` is only said when some run waits that long.
 - The remark that a deadline never starts to run, which machine or variable a fault is blamed on,
-  and the printed text, apart from the words "proved" and "the model is sound".
+  and the printed text, apart from the words "proved" and "the model is sound". That includes how a
+  worst time is worded, and the time to spare.
 
-Verdicts on random models are compared with those of a separate, plain checker that uses no zones.
-Those models have up to three machines and three clocks. Their times are up to three units, and each
-is tried with units from a microsecond to 333h, so none mixes very short and very long times.
-Only a few models that were written by hand do that.
+Verdicts and worst times on random models are compared with those of a separate, plain checker that
+uses no zones. Those models have up to three machines and three clocks. Their times are up to three
+units, and each is tried with units from a microsecond to 333h, so none mixes very short and very
+long times. Only a few models that were written by hand do that.
