@@ -2,7 +2,11 @@
 
 ## Open questions about the spec
 
-None.
+1. **Should repeats with different delays be folded?** The ticket calls steps the same if the same
+   machines take the same edges, but a folded row shows only one delay. Folding `+0.01s`, `+0.02s`
+   and `+0.02s` into it would print a run that's not the one found, and may be impossible, against
+   rules 2 and 8. So for now a fold ends where the delay changes. Folding those too would need a row
+   that shows each delay.
 
 ## Rules that must always hold
 
@@ -17,6 +21,8 @@ None.
 7. A worst time is never overstated: no tighter limit would hold.
 8. The trace of a worst run can really happen, with exactly those delays.
 9. `--worst` never changes a verdict.
+10. A fold's count is just the number of steps that it stands for, so no step is lost or added.
+11. Folding never changes a verdict, a worst time or the exit code.
 
 ## Other rules
 
@@ -55,3 +61,7 @@ None.
 - On a small model, a wait that may never end is found promptly, even beside a 20ms scan.
 - The trace of a worst run ends, still waiting, at the worst time. For `just under`, it ends as early
   as it can while it's at most 1ms short, and late enough to break the limit if that's broken.
+- In every trace, three or more steps in a row are folded into one row if the same machines take the
+  same edges, each time after the same delay. A fold is as long as it can be. Cycles aren't folded.
+- Two edges are different steps even if they're written on one line, and so print alike.
+- A faulty step is folded like any other. A `(time passes)` row never is.
