@@ -1,6 +1,7 @@
 // Words verdicts and traces for the terminal.
 import unicode
 import ./checker { Verdict }
+import ./folds { Fold }
 import ./model { Action, Deadline, Model }
 import ./replay { Trace }
 import ./times { seconds_text }
@@ -97,14 +98,15 @@ fn state_name(model: Model, trace: Trace, machine: Size) -> Text {
 fn steps_text(model: Model, trace: Trace) -> Text {
   places = trace.run.places
   var rows: List<List<Text>> = [["delay", "time", "step"]], time: i128 = 0
-  for step in trace.run.steps {
-    time += step.delay
+  for Fold { step, count } in folds.of(trace.run.steps) {
+    time += step.delay * count
     delay = "+{seconds_text(step.delay, places)}"
     now = seconds_text(time, places)
+    repeats = if count > 1 { ", {count} times" } else { "" }
     if step.actions.is_empty() and step.delay > 0 { rows.push([delay, now, "(time passes)"]) }
     for at, action in step.actions {
       text = action_text(model, action)
-      rows.push(if at == 0 { [delay, now, text] } else { ["", "", "  {text}"] })
+      rows.push(if at == 0 { [delay, now, text + repeats] } else { ["", "", "  {text}"] })
     }
   }
 
