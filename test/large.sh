@@ -40,7 +40,21 @@ machine Wash { clock t state on while t <= 1h state done on -> done when t == 1h
 limit endless: never Wash.done
 END
 expect_exit 1
+expect_text '+0.01s  3600s  Poll: on -> on (line 1), 360000 times'
 expect_text 'Wash.t = 3600s'
+
+# A trace of 360,000 steps that can't be folded, since two take turns.
+cat > model <<'END'
+machine Pulsator {
+  clock t state suck while t <= 10ms state rest while t <= 10ms
+  suck -> rest when t == 10ms reset t
+  rest -> suck when t == 10ms reset t
+}
+machine Wash { clock t state on }
+limit short: never Wash.t >= 3600.005s
+END
+expect_exit 1
+[ "$(grep -c 'Pulsator: ' out)" = 360000 ] || { echo 'expected a row for each step'; exit 1; }
 
 # 360,000 zones that each include the last: the same, but the fast timer may also fire early.
 cat > model <<'END'
@@ -101,6 +115,7 @@ END
 scanned_wait 'state a while t < 1h a -> done'
 expect_exit 1 --worst
 expect_text 'worst: just under 3600s, 3599s too long'
+expect_text '+0.02s   3599.98s   Plc: on -> on (line 1), 179999 times'
 expect_text 'There has been no response for 3599.999s'
 
 # An endless wait whose circle has 180,000 steps.
