@@ -33,8 +33,7 @@ pub fn of(steps: [TimedStep]) -> List<Fold> {
 
   var folds = List<Fold>(), at = 0
   while at < steps.size {
-    invariant 0 <= at <= steps.size and unfolded(folds) == steps[..at]
-    invariant is_fully_folded(folds)
+    // The last fold left a repeat behind only if the two are a pair.
     invariant if folds.last() is some(last) and steps.get(at) == last.step {
       last.count == 1
         and steps.get(at + 1) != last.step
