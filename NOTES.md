@@ -61,7 +61,5 @@
 - On a small model, a wait that may never end is found promptly, even beside a 20ms scan.
 - The trace of a worst run ends, still waiting, at the worst time. For `just under`, it ends as early
   as it can while it's at most 1ms short, and late enough to break the limit if that's broken.
-- In every trace, three or more steps in a row are folded into one row if the same machines take the
-  same edges, each time after the same delay. A fold is as long as it can be. Cycles aren't folded.
 - Two edges are different steps even if they're written on one line, and so print alike.
 - A faulty step is folded like any other. A `(time passes)` row never is.

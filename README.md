@@ -84,6 +84,21 @@ limit on memory or time. Using it all can take a few gigabytes, and about ten wi
 work grows steeply with the clocks that run independently: five free-running two-state machines take
 seconds, and six take minutes at least.
 
+## Repeated steps
+
+In every trace, a step that's taken three or more times in a row, each time after the same delay, is
+folded into one row. It has that delay, the time of the last repeat, and the count:
+
+```
+  delay   time    step
+  +0.02s  24s     Plc: run -> run (line 4), 1200 times
+  +0.01s  24.01s  (time passes)
+```
+
+Steps are the same if the same machines take the same edges, receivers included. The receivers' rows
+are printed once, under the sender's. A change of delay ends a fold, so that every delay can still be
+read from the table. A cycle of several steps isn't folded.
+
 ## The worst response time
 
 `--worst` adds a line under each deadline's verdict, with the longest that any run waits for the
@@ -140,6 +155,9 @@ only as right as those two files.
 - Once the command line has been accepted, the exit code is 0 only if the model was called sound, no
   run breaks any chosen limit, and no worst time is undecided. If all the verdicts are printed, it's
   1 just when one of them is a counterexample.
+- A trace's folds stand for just the steps of its run, in order and with their own delays, so none is
+  lost or added. Each is as long as it can be, and a step that's taken only twice isn't folded.
+  Printing the folds as rows, with their counts and times, is only tested.
 
 **Checked on every run,** and the command panics if a check fails:
 
