@@ -136,52 +136,54 @@ is soon broken, as with two stages of up to a minute each beside a 20ms scan.
 ## What's proved, and what isn't
 
 src/meaning.stet and src/runs.stet say what a step and a run of a model are, with no zones, and with
-delays that may be any fractions. The proofs are about the model as the parser returns it, and are
-only as right as those two files.
+delays that may be any fractions. The proofs are only as right as those two files. They cover the
+answers that the checker works out from a model. Reading the model and printing the answers are only
+tested, apart from when the words "proved" and "the model is sound" are used.
 
 **Proved:**
 
 - If a limit is called proved, no run of the model breaks it. That covers `and`, `or` and `not`,
   strict and inclusive bounds, signals, resets, variables, and when a deadline starts and ends.
-  The same goes for an undecided limit that's printed with "no run breaks it".
+  The same goes for a limit that's undecided only because the model isn't known to be sound.
 - If the model is called sound, no run takes a variable out of its range or enters a state whose
-  `while` is false. Also, the search for stopped time was given everything that was reached, and
-  found nothing. That this search finds all that it should is only tested.
-- A limit is called proved only if the model was called sound, and neither is said if the budget ran
-  out at any point in its check.
-- No run waits longer than a worst time, or reaches one that's `just under`. With `no wait`, no run
-  ever has a trigger unanswered. These answers are given only if the model was called sound, and the
-  budget didn't run out while measuring.
-- Once the command line has been accepted, the exit code is 0 only if the model was called sound, no
-  run breaks any chosen limit, and no worst time is undecided. If all the verdicts are printed, it's
-  1 just when one of them is a counterexample.
-- A trace's folds stand for just the steps of its run, in order and with their own delays, so none is
-  lost or added. Each is as long as it can be, and a step that's taken only twice isn't folded.
-  Printing the folds as rows, with their counts and times, is only tested.
+  `while` is false. No run stops time either, but that part is only tested (see below).
+- A limit is called proved only if the model was called sound. Neither is said if the budget ran out
+  during that check.
+- No run waits longer than a measured worst time, or reaches one that's `just under`. With `no wait`,
+  no trigger is ever left unanswered. These answers are given only if the model was called sound, and
+  the budget didn't run out while measuring.
+- A check exits with 0 only if the model was called sound, no run breaks any chosen limit, and no
+  worst time is undecided. If all the verdicts are printed, it exits with 1 just when it found a
+  broken limit or a fault.
+- Folding loses no step, adds none, and keeps their order and delays. Three or more repeats in a row
+  with the same delay become one fold, and two don't.
 
-**Checked on every run,** and the command panics if a check fails:
+**Checked on every call,** by replaying a run on exact numbers. The command panics if a check fails.
 
-- Each counterexample is replayed on exact numbers before it's printed. The replay itself is proved:
-  it accepts every run that breaks the limit or ends in a faulty step. What it accepts is a run that
-  the model allows, with every `when` and `while` met along the way, and that does break the limit
-  or end in a faulty step. The exception is a trace to where time stops. There it confirms the run,
-  and that the machines can't wait another microsecond, but not that no step would free them.
-- The trace of a worst run is replayed in the same way. It ends in a wait of the worst time, or at
-  most 1ms less for `just under`, and it breaks the limit if any run does.
-- A worst time that's given as a time isn't overstated. A run that breaks every tighter limit is
-  replayed too, though it isn't printed.
-- The parsed model has what the proofs rely on, such as only upper bounds in a `while`.
+- A counterexample can really happen, with every `when` and `while` met along the way. It ends by
+  breaking the limit, or in a faulty step.
+- A trace to where time stops can really happen, and the machines can't wait another microsecond at
+  its end. That no step would free them is only tested.
+- The trace of a worst run can really happen. It ends in a wait of the worst time, or at most 1ms
+  less for `just under`, and it breaks the limit if any run does.
+- A measured worst time isn't overstated: some run breaks every tighter limit.
+
+The replay is proved to confirm just these things, and never to refuse a run that breaks a limit or
+ends in a faulty step. Each call also checks that the model has the form that the proofs rely on, such
+as only upper bounds in a `while`.
 
 **Only tested:**
 
+- Finding where time stops. It's proved that this search is given all that the model can reach, and
+  that a model is called sound only if it finds nothing. If it missed a stop, a deadline could be
+  called proved just because time never gets that far.
 - Reading a model. Random models are written out as text, and have to read back unchanged.
-- Finding where time stops, and that it really has stopped at the end of such a trace.
+- The printed text. That includes a trace's rows, times and counts, the figure and the `just under`
+  of a worst time, the time to spare, and the reason that's given for `UNDECIDED`.
 - That a check comes to a verdict, and doesn't panic or use up its budget for no reason. That
   includes finding delays for every counterexample, and measuring a worst time.
 - That `over 1000h` is only said when some run waits that long.
-- The remark that a deadline never starts to run, which machine or variable a fault is blamed on,
-  and the printed text, apart from the words "proved" and "the model is sound". That includes how a
-  worst time is worded, and the time to spare.
+- The remark that a deadline never starts to run, and which machine or variable a fault is blamed on.
 
 Verdicts and worst times on random models are compared with those of a separate, plain checker that
 uses no zones. Those models have up to three machines and three clocks. Their times are up to three
