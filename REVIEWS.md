@@ -60,3 +60,112 @@ README.md or NOTES.md names each of these gaps. I tried them, and each could hur
    and 36 with an exact one.
 4. **Two scans bring the long traces back,** since the ticket folds only single steps. The robot with
    a 20ms and a 50ms scan prints 13,709 lines, and 41,542 with `--worst`.
+
+## 2027-01-07, at d4d9a69
+
+One more bug that costs time, and one way to a misleading proof, which is the first question for the
+owner. I saw no panic, and no verdict or worst time that's wrong for the model as it's written.
+
+### What I tried
+
+The program is the same as in the review above, so I didn't try its bug or its four gaps again.
+
+- About 1,200 random models with two to five machines, times up to nine units and inclusive bounds,
+  against a whole-tick checker written for this review. Soundness, verdicts and worst times agreed.
+- About 900 more with strict bounds too: with their edges reversed, on three small budgets, and with
+  each worst time copied into a limit, and into the next tighter one. Three took 20s to 65s.
+- Who's blamed for stopped time, in about 12,000 models of one stuck machine among healthy ones. The
+  stuck one was always named. A healthy one was named with it only where times were a few microseconds.
+  One model took 25s.
+- About 400 retry loops with endless waits beside a 20ms scan, which all gave `over 1000h`, and about
+  150 finite waits, each measured under a loose and a tight limit.
+- The example with each clause or edge left out in turn, two to six copies of it in one file, tables
+  of edges for one signal, a chain of 5,000 states, odd numerals, and files that aren't UTF-8.
+
+### Bug: a table of twelve rows that's read on each scan takes minutes
+
+Vacuum goes off once the flow has been quiet for long enough, and each minute of a 12-minute milking
+has its own threshold. This prints the model:
+
+```sh
+cat <<'END'
+signal flow, scan
+machine Meter { clock t state on while t <= 10s  on -> on when t == 10s send flow reset t }
+machine Plc { clock t state run while t <= 20ms  run -> run when t == 20ms send scan reset t }
+machine Vacuum {
+  clock total, quiet
+  state on state off
+  on -> on receive flow reset quiet
+END
+for i in $(seq 0 11); do
+  echo "  on -> off receive scan when total >= ${i}min and total < $((i + 1))min and quiet >= $((60 - 4 * i))s"
+done
+echo '}'
+echo 'limit stays_on: never Vacuum.off'
+```
+
+**Right answer:** `the model is sound` and `proved: stays_on`, in a second or so. The model has just
+one run, and `quiet` never passes 10s, so none of the twelve edges is ever taken. With `receive scan`
+deleted from them, it goes through the same run and gives both answers in 0.3s.
+
+**What it did:** the release build gave the first answer after 178s and the second after 351s, in
+`--budget 200000`, so the budget doesn't stop it. Each further row more than doubles the time:
+
+| Rows | 6 | 8 | 10 | 12 |
+|-|-|-|-|-|
+| Time to `the model is sound` | 1s | 6s | 36s | 173s |
+
+It needs no scan to hurt. A two-state machine with 24 such rows for one signal, beside a sender with
+no clock, is undecided on the default budget.
+
+### For the owner to decide
+
+1. **A forgotten timeout edge turns a broken limit into a proved one, with no warning.** The valve
+   here may take 10s, and the Plc has no way out of `waiting` but the reply:
+
+   ```
+   signal request, reply
+   machine Plc {
+     clock t state idle state waiting while t <= 2s
+     idle -> waiting send request reset t
+     waiting -> idle receive reply
+   }
+   machine Valve {
+     clock t state idle state busy while t <= 10s
+     idle -> busy receive request reset t
+     busy -> idle when t >= 1s send reply
+   }
+   limit answers: after request expect reply within 2s
+   ```
+
+   It prints `the model is sound`, `proved: answers` and `worst: 2s, 0s to spare`, and exits with 0.
+   Add the missing `waiting -> idle when t == 2s`, and it's `BROKEN`, with `worst: 10s`. The Plc's
+   `while` makes the valve hurry, so the slow runs are never looked at. In the example, a
+   `while t <= 5min` on `Vacuum.on` likewise makes the cow finish in 5 minutes, where she may take 12.
+
+   That's the usual meaning of such machines, so I don't count it as a bug. But rule 5 in NOTES.md
+   says that a mistake which cuts a run short never earns a proof, and neither that file nor README.md
+   says that one machine's `while` can force another's edge. Should it be a fault, or get a remark?
+2. **A tight limit can lose a worst time that a loose one gives.** README.md mentions the search for
+   an endless wait that comes first, but not that it can cost far more than the measuring.
+
+   ```
+   signal stop, scan
+   machine Meter { state flowing state dry  flowing -> dry send stop }
+   machine Pulsator {
+     clock t state suck while t <= 1200ms state rest while t <= 400ms
+     suck -> rest when t >= 1200ms reset t
+     rest -> suck when t >= 360ms reset t
+   }
+   machine Plc { clock t state run while t <= 20ms  run -> run when t >= 10ms send scan reset t }
+   machine Vacuum { state on state off  on -> off receive scan when Meter.dry and Pulsator.rest }
+   machine Beat { clock t state on while t <= 500ms  on -> on reset t }
+   limit stops: after stop expect Vacuum.off within 100ms
+   ```
+
+   `--worst` says `worst: undecided`, even with `--budget 5000000`. With `within 2s` it finds 1.24s in
+   `--budget 300000`. This was one model of about 150. Is loosening the limit an acceptable way round?
+3. **A few stalls in one file use gigabytes and get no answer.** README.md says that the budget doesn't
+   limit memory. Three independent copies of the example take about a second for soundness and one
+   limit. Four take a minute and 4.8 GB to say undecided. Six had taken 9.2 GB when I ended the run, at
+   150s. Should the default budget be smaller for a model with many clocks?
