@@ -2,11 +2,7 @@
 
 ## Open questions about the spec
 
-1. **Should repeats with different delays be folded?** The ticket calls steps the same if the same
-   machines take the same edges, but a folded row shows only one delay. Folding `+0.01s`, `+0.02s`
-   and `+0.02s` into it would print a run that's not the one found, and may be impossible, against
-   rules 2 and 8. So for now a fold ends where the delay changes. Folding those too would need a row
-   that shows each delay.
+None.
 
 ## Rules that must always hold
 
@@ -23,6 +19,7 @@
 9. `--worst` never changes a verdict.
 10. A fold's count is just the number of steps that it stands for, so no step is lost or added.
 11. Folding never changes a verdict, a worst time or the exit code.
+12. A fold ends where the delay changes, so each step that it stands for has the delay that it shows.
 
 ## Other rules
 

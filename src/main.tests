@@ -851,6 +851,34 @@ test "a fold ends where the delay changes, so that every delay is still exact" w
   })
 }
 
+test "a first step with a longer delay is left out of the fold that follows" with scenarios {
+  text = """
+    var n: 0..4 = 0
+    machine Doser \{
+      clock t, u
+      state dosing
+      dosing -> dosing when t >= 20ms and u >= 50ms and n < 4 set n = n + 1 reset t
+    }
+    limit small_dose: never n == 4
+    """
+  stdout = """
+    the model is sound
+    BROKEN: small_dose
+      delay   time   step
+      +0.05s  0.05s  Doser: dosing -> dosing (line 5)
+      +0.02s  0.11s  Doser: dosing -> dosing (line 5), 3 times
+      The forbidden condition now holds.
+      States: Doser.dosing
+      Variables: n = 4
+      Clocks: Doser.t = 0s, Doser.u = 0.11s
+
+
+    """
+  with_model(text, () => {
+    expect run_command("model") == CommandResult { exit_code: 1, stdout }
+  })
+}
+
 test "steps that print alike are folded apart if a receiver takes another edge" with scenarios {
   text = """
     signal go
