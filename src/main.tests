@@ -934,6 +934,50 @@ test "a limit after a comment isn't lost in a file whose lines end in CR" with s
   })
 }
 
+test "a model that receives a signal that nothing sends is refused" with scenarios {
+  text = """
+    signal attached
+    machine Arm \{
+      clock t
+      state attaching while t <= 8s
+      state holding
+      state retracting
+      attaching -> holding when t >= 3s
+      holding -> retracting
+    }
+    machine Vacuum \{
+      state off
+      state on
+      off -> on receive attached
+    }
+    limit no_pull_under_vacuum: never Arm.retracting and Vacuum.on
+    """
+  stderr = "ontime: model:13:21: no edge sends 'attached'. Is a 'send' missing?\n"
+  with_model(text, () => {
+    expect run_command("model") == CommandResult { exit_code: 2, stderr }
+  })
+}
+
+test "the example robot is refused without its 'send attached'" with scenarios {
+  stderr = "ontime: model:18:30: no edge sends 'attached'. Is a 'send' missing?\n"
+  with_model(robot.utf8_lossy().replace(" send attached", ""), () => {
+    expect run_command("model") == CommandResult { exit_code: 2, stderr }
+  })
+}
+
+test "a trigger that nothing sends is refused, though its limit isn't chosen" with scenarios {
+  text = """
+    signal go
+    machine M \{ state a state b }
+    limit chosen: never M.b
+    limit other: after go expect M.b within 1s
+    """
+  stderr = "ontime: model:4:20: no edge sends 'go'. Is a 'send' missing?\n"
+  with_model(text, () => {
+    expect run_command("model --limit chosen") == CommandResult { exit_code: 2, stderr }
+  })
+}
+
 test "a bad model or command line exits with 2" with scenarios {
   with_model("machine Arm \{\n  state a while t < 2s\n}", () => {
     stderr = "ontime: model:2:17: 't' isn't declared (a state is written Machine.state)\n"
