@@ -1,3 +1,4 @@
+import random
 import ./model_text
 import ./random_models
 
@@ -49,6 +50,55 @@ test "a random model reads back with nothing lost" (seed: Int) {
 
     expect parsed == written
   }
+}
+
+// A random model with some of its `send`s left out, and its limits at the top or the bottom.
+fn forgetful_text(seed: Int) -> Text {
+  var rng = random.new(~seed), made = random_models.random_model(seed)
+  for edit machine in made.machines {
+    for edit edge in machine.edges {
+      if rng.chance(0.5) { edge.sends = none }
+    }
+  }
+
+  whole = model_text.text_of(made)
+  start = whole.find_bytes("limit ") else panic("a random model has limits")
+  if rng.chance(0.5) { whole } else { whole[start..] + whole[..start] }
+}
+
+// Returns whether the model was refused.
+fn check_senders_of(seed: Int) -> Bool {
+  text = forgetful_text(seed)
+  unsent = ["p", "q"].filter(name => not text.contains("send {name}"))
+  first = unsent
+    .flat_map(name => ["receive {name}", "after {name}"])
+    .filter_map(words => (try text.find_bytes(words)) + words.size - 1)
+    .min()
+  offset = first else {
+    expect parse(text) succeeds
+    return false
+  }
+
+  message = "no edge sends '{text[offset..offset + 1]}'. Is a 'send' missing?"
+  expect parse(text) fails mistake and mistake == tokens.Mistake { offset, message }
+  true
+}
+
+test "a model is refused just if it waits for a signal that isn't sent, and at the first such use" {
+  refused = List.filled_by(1000, seed => check_senders_of(seed)).count(is_refused => is_refused)
+  expect 300 <= refused <= 700
+}
+
+test "a signal needs no sender if it's unused, or only a response" {
+  expect in_machine("") == "no mistake"
+  expect complaint("signal go machine M \{ state a } limit l: after M.a expect go within 1s")
+    == "no mistake"
+}
+
+test "any other mistake comes before a missing sender" {
+  expect in_machine("a -> a receive go a -> b") == "b }|M has no state 'b'"
+  expect in_machine("a -> a receive go } limit l: never M.b machine N \{ state a")
+    == "b mach|M has no state 'b'"
 }
 
 // These are all the line breaks that Unicode has.

@@ -30,11 +30,19 @@ pub fn random_model(seed: Int, unit: Int = 1) -> Model {
 
   for clock, owner in owners { made.clocks.push("M{owner}.t{clock}") }
   for number in 0..maker.machines { made.machines.push(maker.machine(number)) }
+  for signal in 0..made.signals.size { add_idle_sender(edit made, signal) }
   forbidden = Condition.all([maker.state_test(), maker.condition(none)])
   made.limits.push(Limit { name: "forbids", rule: :forbid(forbidden) })
   made.limits.push(Limit { name: "within_time", rule: :deadline(maker.deadline(false)) })
   made.limits.push(Limit { name: "before_time", rule: :deadline(maker.deadline(true)) })
   made
+}
+
+// A signal that's waited for has to have a sender. If there's none, this adds one that never sends.
+fn add_idle_sender(edit made: Model, signal: Size) {
+  if made.machines.any(machine => machine.edges.any(edge => edge.sends == signal)) { return }
+  guard = Condition.values(Sum { added: [n] }, :more, number(2))
+  made.machines[0].edges.push(Edge { line: 0, from: 0, to: 0, sends: signal, guard })
 }
 
 // One machine that has no faulty step, but whose edges have narrow guards. So whether time can stop
