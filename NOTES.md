@@ -11,7 +11,9 @@ None.
    along the way, and the limit is broken at its end.
 3. `<` is never taken for `<=`, nor `>` for `>=`.
 4. Running out of budget is never reported as a proof.
-5. A mistake in my model that stops time, or cuts a run short, never earns me a proof.
+5. These mistakes in my model never earn me a proof: stopping time, entering a state whose `while` is
+   already false, taking a variable out of its range, and receiving a signal that no edge sends, or
+   making it a trigger.
 6. No run waits longer than a worst time that's printed, and none reaches one that's printed with
    `just under`. So I can copy it into my limit, after `within` or `before`, and no run breaks that.
 7. A worst time is never overstated: no tighter limit would hold.
@@ -36,6 +38,8 @@ None.
 - A condition is a trigger when it turns true, or is true at the start. A condition is a response
   whenever it holds, even as the trigger comes. A signal answers only the triggers of earlier steps.
 - A signal is a trigger or a response when it's sent, whether or not anyone receives it.
+- A signal that no edge sends is reported at its name, where it's first received or made a trigger,
+  and only if the text has no other error. One that's unused, or only a response, is allowed.
 - A second trigger doesn't put off a deadline that's running, and one response answers both.
 - A deadline that never starts to run is proved, with a remark that says so.
 - Machines that can go no further, but may wait for ever, are no fault.

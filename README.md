@@ -65,7 +65,8 @@ BROKEN: stops
 - **An edge** takes no time, and may have `when CONDITION`, `send` or `receive SIGNAL`, `reset t, u`
   and `set cups = cups + 1`. `when` only permits an edge. It takes a `while` to force one.
 - **A signal** goes at once to every other machine that has an edge ready for it, and is lost to
-  the rest. A sender never waits.
+  the rest. A sender never waits. A model is refused if an edge receives a signal, or any limit has
+  it as its trigger, and no edge sends it. A `send` that's written but never reached isn't caught.
 - **A variable** is a whole number that all machines share, declared as `var cups: 0..4 = 0`.
 - **A condition** joins these with `not`, `and`, `or` and parentheses: a state (`Arm.parked`), a
   clock and a time (`t < 2s`, or `Arm.t < 2s` from outside the machine), or two sums (`cups + 1 > 3`).
@@ -177,7 +178,8 @@ as only upper bounds in a `while`.
 - Finding where time stops. It's proved that this search is given all that the model can reach, and
   that a model is called sound only if it finds nothing. If it missed a stop, a deadline could be
   called proved just because time never gets that far.
-- Reading a model. Random models are written out as text, and have to read back unchanged.
+- Reading a model. Random models are written out as text, and have to read back unchanged. With
+  some `send`s left out, they have to be refused just when a signal that's waited for has none.
 - The printed text. That includes a trace's rows, times and counts, the figure and the `just under`
   of a worst time, the time to spare, and the reason that's given for `UNDECIDED`.
 - That a check comes to a verdict, and doesn't panic or use up its budget for no reason. That

@@ -15,6 +15,7 @@ type Parser {
   model: Model = Model {},
   names: Map<Text, Meaning> = Map(),  // A clock is kept under its full name.
   machine: Size? = none,              // The machine whose braces are open.
+  awaited: Map<Size, Size> = Map(),   // Where each signal is first received, or is a trigger.
 }
 
 // The rest of a statement, which is read once every name is known.
@@ -40,7 +41,19 @@ pub fn parse(text: Str) -> Model {
     rest.input.finish()
   }
 
+  parser.check_senders()
   parser.model
+}
+
+// Whatever waits for a signal that nothing sends would never start, and so would keep any limit.
+fn Parser.check_senders(self) {
+  signals = @model.machines.flat_map(machine => machine.edges.filter_map(edge => edge.sends))
+  sent = Set.of(signals)
+  for signal, offset in @awaited {
+    if sent.has(signal) { continue }
+    message = "no edge sends '{@model.signals[signal]}'. Is a 'send' missing?"
+    fail tokens.Mistake { offset, message }
+  }
 }
 
 // The first pass. Returns what the rest of the statement is about, if that has to wait.
@@ -172,7 +185,7 @@ fn not_a_stay(token: Token) -> tokens.Mistake {
   token.mistake("'while' takes upper bounds on clocks, such as t <= 2s")
 }
 
-fn Parser.edge(self, edit input: Statement, machine: Size) -> Edge {
+fn Parser.edge(edit self, edit input: Statement, machine: Size) -> Edge {
   line = input.peek().line
   from = @state(machine, input.name())
   input.skip("->")
@@ -190,11 +203,11 @@ fn Parser.edge(self, edit input: Statement, machine: Size) -> Edge {
   edge
 }
 
-fn Parser.clause(self, edit input: Statement, machine: Size, edit edge: Edge) {
+fn Parser.clause(edit self, edit input: Statement, machine: Size, edit edge: Edge) {
   if input.eat("when") {
     edge.guard = @condition(edit input)
   } else if input.eat("receive") {
-    edge.receives = @signal(input.name())
+    edge.receives = @awaited_signal(input.name())
   } else if input.eat("send") {
     edge.sends = @signal(input.name())
   } else if input.eat("reset") {
@@ -217,10 +230,12 @@ fn Parser.update(self, edit input: Statement) -> Update {
   Update { variable, value: @sum(edit input) }
 }
 
-fn Parser.rule(self, edit input: Statement) -> Rule {
+fn Parser.rule(edit self, edit input: Statement) -> Rule {
   if input.eat("never") { return :forbid(@condition(edit input)) }
   if not input.eat("after") { fail input.expected("'never' or 'after'") }
+  first = input.peek()
   trigger = @event(edit input)
+  if trigger is :signal(_) { _ = @awaited_signal(first) }
   input.skip("expect")
   response = @event(edit input)
   is_strict = input.eat("before")
@@ -251,6 +266,12 @@ fn Parser.state(self, machine: Size, name: Token) -> Size {
 fn Parser.signal(self, name: Token) -> Size {
   some(:signal(signal)) =
     @names.get(name.text) else fail name.mistake("'{name.text}' isn't declared as a signal")
+  signal
+}
+
+fn Parser.awaited_signal(edit self, name: Token) -> Size {
+  signal = @signal(name)
+  if not @awaited.has(signal) { @awaited[signal] = name.offset }
   signal
 }
 

@@ -186,7 +186,7 @@ test "variables, their sums and their mistakes" {
 }
 
 test "deadlines and their mistakes" {
-  start = "signal go machine M \{ clock t state a } limit l: after"
+  start = "signal go machine M \{ clock t state a a -> a send go } limit l: after"
   expect parse("{start} go expect M.a before 2us").limits[0].rule == :deadline(Deadline {
     trigger: :signal(0),
     response: :condition(:in_state(0, 0)),
