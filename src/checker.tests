@@ -184,6 +184,25 @@ test "each of a machine's edges that's ready for a signal is a possible run" {
     == "0s 0s"
 }
 
+test "a table of 24 rows for one signal is decided on a small budget" {
+  rows = List.filled_by(24, n => {
+    "on -> off receive scan when total >= {n}min and total < {n + 1}min and quiet >= {60 - 2 * n}s"
+  })
+
+  text = """
+    signal scan
+    machine Plc \{ state run run -> run send scan }
+    machine Vacuum \{
+      clock total, quiet
+      state on while quiet <= {each("10s", "14s")} state off
+      on -> on reset quiet
+      {rows.join(" ")}
+    }
+    limit l: never Vacuum.off and Vacuum.total < 23min
+    """
+  expect soundness_of(text) == "proved" and verdict_on(text) == "proved"
+}
+
 test "every bound of a 'while' counts" {
   bounds = each("t <= 5s and u <= 2s", "u <= 2s and t <= 5s")
   expect soundness_with("state a while {bounds} state b a -> b when t >= 3s") == "2s"

@@ -65,6 +65,23 @@ END
 expect_exit 0
 expect_text 'proved: not_early'
 
+# A table that's read on each scan, with a row for each minute. None of them is ever taken.
+for rows in 12 24; do
+  {
+    echo 'signal flow, scan
+      machine Meter { clock t state on while t <= 10s on -> on when t == 10s send flow reset t }
+      machine Plc { clock t state run while t <= 20ms run -> run when t == 20ms send scan reset t }
+      machine Vacuum { clock total, quiet state on state off on -> on receive flow reset quiet'
+    for n in $(seq 0 $((rows - 1))); do
+      echo "on -> off receive scan
+        when total >= ${n}min and total < $((n + 1))min and quiet >= $((60 - 48 / rows * n))s"
+    done
+    echo '} limit stays_on: never Vacuum.off'
+  } > model
+  expect_exit 0
+  expect_text 'proved: stays_on'
+done
+
 # Fine delays: 100,000 of them, each above zero, inside one microsecond.
 cat > model <<'END'
 var n: 0..100000 = 0
