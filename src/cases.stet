@@ -164,7 +164,7 @@ pub fn always_if(holds: Bool) -> List<Case> {
 }
 
 // The cases in which one of each list holds. Their number can double with each part of a condition,
-// so all but the first are paid for.
+// so one that's within another is left out, and all new ones but the first are paid for.
 pub fn both(firsts: [Case], seconds: [Case], edit budget: Budget) -> List<Case> {
   claim if succeeds {
     every point: Point {
@@ -177,32 +177,44 @@ pub fn both(firsts: [Case], seconds: [Case], edit budget: Budget) -> List<Case> 
 
   claim if succeeds and are_bare(firsts) and are_bare(seconds) { are_bare(result) }
 
-  var found = List<Case>()
-  for i, first in firsts {
-    invariant every point: Point {
-      if point.scale > 0 {
-        holds_in_some(found, point)
-          == (holds_in_some(firsts[..i], point) and holds_in_some(seconds, point))
-      }
-    }
-
-    spec earlier = found
-    for j, second in seconds {
-      invariant every point: Point {
-        if point.scale > 0 {
-          holds_in_some(found, point)
-            == (holds_in_some(earlier, point)
-              or (all_hold(first, point) and holds_in_some(seconds[..j], point)))
-        }
-      }
-
+  // Bounds on different things never make a case needless, and comparing many cases is slow.
+  should_compare = firsts.any(first => seconds.any(second => share_a_gap(first, second)))
+  var found = firsts.filter(first => is_within_some(first, seconds))
+  for first in firsts.filter(first => not is_within_some(first, seconds)) {
+    for second in seconds {
       if contradict(first, second) { continue }
+      case = joined(first, second)
+      if should_compare {
+        if is_within_some(case, found) { continue }
+        found.retain(known => not is_within(known, case))
+      }
+
       if not found.is_empty() { budget.spend() }
-      found.push(first + second)
+      found.push(case)
     }
   }
 
   found
+}
+
+// The constraints of both cases, apart from those that the other's make needless.
+fn joined(first: Case, second: Case) -> Case {
+  added = second.filter(each => not implies(first, each))
+  first.filter(each => not implies(added, each)) + added
+}
+
+fn is_within_some(inner: Case, cases: [Case]) -> Bool {
+  cases.any(outer => is_within(inner, outer))
+}
+
+fn is_within(inner: Case, outer: Case) -> Bool { outer.all(each => implies(inner, each)) }
+
+fn implies(case: Case, other: Constraint) -> Bool {
+  case.any(each => each.has_gap_of(other) and not other.bound.is_tighter_than(each.bound))
+}
+
+fn share_a_gap(first: Case, second: Case) -> Bool {
+  first.any(a => second.any(b => a.has_gap_of(b)))
 }
 
 pub fn contradict(first: Case, second: Case) -> Bool {

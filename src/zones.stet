@@ -32,6 +32,11 @@ pub fn Constraint.negated(self) -> Constraint {
   Constraint { left: @right, right: @left, bound: @bound.complement() }
 }
 
+// Whether the two bound the same difference, from the same side.
+pub fn Constraint.has_gap_of(self, other: Constraint) -> Bool {
+  @left == other.left and @right == other.right
+}
+
 // A zone is never empty, and each of its bounds is as tight as the others allow. `cells` has a row
 // for each left clock.
 pub type Zone { pub readonly width: Size, pub readonly cells: List<Bound> }
