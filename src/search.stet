@@ -154,6 +154,8 @@ fn Search.follow(edit self, node: Node, edit budget: Budget) -> Move? {
     return ending
   }
 
+  // A step's cases may overlap, so that many in a row lead to the same zone.
+  var latest: (Size, Zone)? = none
   spec surveyed = self
   for at, exit in survey.exits {
     invariant @continues(surveyed)
@@ -162,6 +164,8 @@ fn Search.follow(edit self, node: Node, edit budget: Budget) -> Move? {
     }
 
     next = after_move(zone, exit.move) else continue
+    if latest is some((target, known)) and target == exit.target and known == next { continue }
+    latest = (exit.target, next)
     spec before = self
     @arrive(exit.target, next, Origin { parent: node, exit: at }, edit budget)
     proof continues_twice(surveyed, before, self)
