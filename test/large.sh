@@ -65,6 +65,17 @@ END
 expect_exit 0
 expect_text 'proved: not_early'
 
+# Many zones in one place, whose clocks jump about from each zone to the next: three plain timers.
+cat > model <<'END'
+machine Plc { clock t state run while t <= 20ms run -> run when t == 20ms reset t }
+machine Pulsator { clock t state on while t <= 1.2s on -> on when t >= 600ms reset t }
+machine Meter { clock t state on while t <= 1min on -> on when t >= 30s reset t }
+limit on_time: never Meter.t > 1min
+END
+expect_exit 0
+expect_text 'the model is sound'
+expect_text 'proved: on_time'
+
 # A table that's read on each scan, with a row for each minute. None of them is ever taken.
 for rows in 12 24; do
   {
