@@ -59,3 +59,20 @@ test "the work of a lookup depends on the zones that are left, and not on those 
   zone = interval(low, low + rng.below(700))
   for query in Query.all { expect set.candidate_count(query, zone) <= most }
 }
+
+// The zones advance in many lanes at once, so those that are added together are far apart.
+test "the work of a lookup depends on the zones that are near, whatever order they came in" (
+  seed: Int,
+) {
+  var rng = random.new(seed), set = ZoneSet()
+  lanes = 1 + rng.below(100)
+  for step in 0..1000 {
+    low = 10_000 * rng.below(lanes) + 3 * step
+    expect set.add(interval(low, low + 2))
+  }
+
+  low = 10_000 * rng.below(lanes) + rng.below(3000)
+  for query in Query.all {
+    expect set.candidate_count(query, interval(low, low + 1)) <= 64
+  }
+}
