@@ -39,6 +39,9 @@ pub fn Bound.is_unbounded(self) -> Bool { @code == unbounded_code }
 
 pub fn Bound.is_strict(self) -> Bool { @code.floor_mod(2) == 0 }
 
+// Bounds that share their high bits are near each other, and so does any bound between them.
+pub fn Bound.bits(self) -> u64 { u64.wrap(@code) }
+
 pub fn Bound.ticks(self) -> Int {
   require not @is_unbounded()
   claim every gap: Gap {

@@ -32,32 +32,25 @@ pub fn ZoneSet.add(edit self, take zone: Zone) -> Bool {
   if @last_match(@slots.size, :includes, zone) is not none { return false }
   var end = @slots.size
   while @last_match(end, :is_included, zone) is some(slot) {
+    @index.remove(@slots, slot)
     @slots[slot] = none
-    @index.note_change(@slots, slot)
     end = slot
   }
 
   @slots.push(zone)
-  @index.note_change(@slots, @slots.size - 1)
+  @index.add_last(@slots)
   true
 }
 
 // The last slot before `before` whose zone is related to this one as the query asks.
 fn ZoneSet.last_match(self, before: Size, query: Query, zone: Zone) -> Size? {
-  var end = before
-  while @index.last_candidate(end, query, zone) is some(slot) {
-    end = slot
-    kept = @slots[slot] else continue
-    matches = match query {
+  @index.last_match(query, zone, slot => {
+    slot < before and @slots[slot] is some(kept) and match query {
       :includes => kept.includes(zone)
       :is_included => zone.includes(kept)
       :overlaps => kept.overlaps(zone)
     }
-
-    if matches { return slot }
-  }
-
-  none
+  })
 }
 
 // The smallest zone that includes the set, unless that's empty.

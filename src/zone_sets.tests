@@ -32,11 +32,11 @@ test "a set with several levels of index acts like a plain list" {
 }
 
 fn ZoneSet.candidate_count(self, query: Query, zone: Zone) -> Int {
-  var count = 0, end = @slots.size
-  while @index.last_candidate(end, query, zone) is some(slot) {
+  var count = 0
+  _ = @index.last_match(query, zone, _ => {
     count += 1
-    end = slot
-  }
+    false
+  })
 
   count
 }
@@ -52,9 +52,7 @@ test "the work of a lookup depends on the zones that are left, and not on those 
     _ = set.add(interval(low, low + step - rng.below(min(step, 3) + 1)))
   }
 
-  // Each zone that's left may cost its block of 8 slots, and so may the unfinished block at the
-  // end.
-  most = 8 * (set.slots.count(slot => slot is not none) + 1)
+  most = set.slots.count(slot => slot is not none)
   low = 1000 * rng.below(lanes)
   zone = interval(low, low + rng.below(700))
   for query in Query.all { expect set.candidate_count(query, zone) <= most }
