@@ -156,6 +156,24 @@ scanned_wait 'state a a -> done when t >= 8h'
 expect_exit 1 --worst
 expect_text 'worst: over 1000h'
 
+# A tight limit on a wait that ends, where the search for an endless one uses up its budget.
+cat > model <<'END'
+signal stop, scan
+machine Meter { state flowing state dry  flowing -> dry send stop }
+machine Pulsator {
+  clock t state suck while t <= 1200ms state rest while t <= 400ms
+  suck -> rest when t >= 1200ms reset t
+  rest -> suck when t >= 360ms reset t
+}
+machine Plc { clock t state run while t <= 20ms  run -> run when t >= 10ms send scan reset t }
+machine Vacuum { state on state off  on -> off receive scan when Meter.dry and Pulsator.rest }
+machine Beat { clock t state on while t <= 500ms  on -> on reset t }
+limit stops: after stop expect Vacuum.off within 100ms
+END
+expect_exit 1 --worst
+expect_text 'worst: 1.24s, 1.14s too long'
+expect_text 'There has been no response for 1.24s, but one was due within 0.1s.'
+
 # A wait that's too long to measure on the default budget, though its limit is soon broken.
 scanned_wait 'state a while t <= 1min state b while t <= 1min a -> b reset t b -> done'
 expect_exit 1 --worst
