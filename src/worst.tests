@@ -1,4 +1,4 @@
-import ./model { Rule }
+import ./model { Limit, Rule }
 import ./model_text
 import ./parser
 import ./random_models
@@ -305,4 +305,24 @@ test "so do those of a fixed set in which only a circle can make a wait endless"
   var counts = Map<Text, Int>()
   for seed in 0..5000 { counts.increment(compare_circling(seed)) }
   expect counts.size == 3 and counts.values().all(count => count >= 500)
+}
+
+// The verdict is given, so that only measuring is short of budget.
+fn worst_on(model: Model, deadline: Deadline, budget_size: Size) -> Text {
+  verdict = checker.check_limit(model, :deadline(deadline), :proved(false), 100_000)
+  measure(model, deadline, :proved(false), verdict, budget_size).summary()
+}
+
+test "a worst time that's measured under a loose limit is under a tight one, on any budget" (
+  seed: Int,
+) {
+  drawn = each(random_models.circling_model(seed), random_models.random_model(seed))
+  some(Limit { rule: :deadline(deadline), .. }) =
+    drawn.limits.last() else panic("it has a deadline")
+  if regions.longest_wait(drawn, deadline) is :endless { return }
+  loose = Deadline { ..deadline, time: max_ticks, is_strict: false }
+  tight = Deadline { ..deadline, time: 0, is_strict: false }
+  var size = 1
+  while worst_on(drawn, loose, size) == "undecided" { size += 1 + size / 8 }
+  expect worst_on(drawn, tight, size) == worst_on(drawn, loose, size)
 }
