@@ -59,6 +59,7 @@ None.
 - A deadline that starts, and is always answered at that same moment, has a worst time of `0s`.
 - A worst time is undecided if the model isn't known to be sound, even under a broken limit.
 - Each deadline is measured on a budget of its own. An undecided worst time turns exit code 0 into 3.
+- A worst time that's found under a loose limit is found under a tight one, on the same budget.
 - On a small model, a wait that may never end is found promptly, even beside a 20ms scan.
 - The trace of a worst run ends, still waiting, at the worst time. For `just under`, it ends as early
   as it can while it's at most 1ms short, and late enough to break the limit if that's broken.

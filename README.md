@@ -130,9 +130,10 @@ The first two come with the trace of a worst run, under a proved limit too. For 
 at most 1ms short. With the other three, a broken limit keeps its usual trace.
 
 Each deadline is measured on a budget of its own, of the size that `--budget` gives. A proved deadline
-takes as much to measure as it did to prove. A broken one takes what proving its worst time would,
-after a search for a wait that never ends. So a wait that does end can be undecided though its limit
-is soon broken, as with two stages of up to a minute each beside a 20ms scan.
+takes as much to measure as it did to prove, and a broken one takes what proving its worst time would.
+So a wait that does end can be undecided though its limit is soon broken, as with two stages of up to
+a minute each beside a 20ms scan. Under a broken limit, a search for a wait that never ends comes
+first. It has another such budget, so a tight limit gets any worst time that a loose one does.
 
 ## What's proved, and what isn't
 
@@ -152,7 +153,7 @@ tested, apart from when the words "proved" and "the model is sound" are used.
   during that check.
 - No run waits longer than a measured worst time, or reaches one that's `just under`. With `no wait`,
   no trigger is ever left unanswered. These answers are given only if the model was called sound, and
-  the budget didn't run out while measuring.
+  the search that gave them didn't run out of its budget.
 - A check exits with 0 only if the model was called sound, no run breaks any chosen limit, and no
   worst time is undecided. If all the verdicts are printed, it exits with 1 just when it found a
   broken limit or a fault.

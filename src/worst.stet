@@ -67,21 +67,37 @@ pub fn measure(
 ) -> Worst {
   claim result.is_true(model, deadline)
   claim if result is not :undecided {
-    soundness is :proved(_) and verdict is :proved(_) | :broken(_) and Budget.spend never failed
+    soundness is :proved(_) and verdict is :proved(_) | :broken(_)
+  }
+
+  claim if result is not :undecided and verdict is :proved(_) { Budget.spend never failed }
+
+  // Whichever search gave the answer didn't run out of its budget.
+  claim if result is not :undecided {
+    (last find returned answer and result == answer)
+      or (result is :beyond_any_limit and is_known_endless returned true)
   }
 
   if soundness is not :proved(_) or verdict is :out_of_budget | :unfounded { return :undecided }
-  var budget = Budget(budget_size)
-  find(model, deadline, verdict is :broken(_), edit budget) catch OutOfBudget {} { :undecided }
-}
-
-fn find(model: Model, deadline: Deadline, is_broken: Bool, edit budget: Budget) -> Worst {
-  claim if succeeds {
-    result.is_true(model, deadline) and Budget.spend never failed
+  if verdict is :broken(_) and is_known_endless(model, deadline, budget_size) {
+    return :beyond_any_limit
   }
 
-  if is_broken and endless.has_endless_wait(model, deadline, edit budget) {
-    return :beyond_any_limit
+  var budget = Budget(budget_size)
+  find(model, deadline, edit budget) catch OutOfBudget {} { :undecided }
+}
+
+// This is only a short cut, and can cost far more than measuring, so it has a budget of its own.
+fn is_known_endless(model: Model, deadline: Deadline, budget_size: Size) -> Bool {
+  claim if result { Budget.spend never failed }
+
+  var budget = Budget(budget_size)
+  endless.has_endless_wait(model, deadline, edit budget) catch OutOfBudget {} { false }
+}
+
+fn find(model: Model, deadline: Deadline, edit budget: Budget) -> Worst {
+  claim if succeeds {
+    result.is_true(model, deadline) and Budget.spend never failed
   }
 
   goal = Goal.limit(:deadline(Deadline { ..deadline, time: max_ticks, is_strict: false }))
