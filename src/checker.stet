@@ -19,6 +19,7 @@ pub fn check_soundness(model: Model, budget_size: Size) -> Verdict {
     runs.is_kept(model, :soundness) and Budget.spend never failed
   }
 
+  claim if result is :proved(_) { runs.has_timeouts(model) }
   claim if result is :broken(trace) { trace.is_true(model, :soundness) }
 
   // A model is sound only if all that the search reached was looked at for stopped time, in vain.

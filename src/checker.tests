@@ -281,12 +281,13 @@ fn compare_with_regions(seed: Int) -> List<Text> {
   plain = random_models.random_model(seed)
   is_faulty = regions.has_faulty_step(plain)
   stops = not is_faulty and regions.can_stop_time(plain)
+  is_unsound = is_faulty or stops or regions.lacks_timeout(plain)
   answers = plain.limits.map(limit => regions.answer(plain, limit.rule))
   for unit in random_models.units {
     text = model_text.text_of(random_models.random_model(seed, unit))
     parsed = parser.parse(text)
     soundness = check_soundness(parsed, 100_000)
-    expect_verdict(soundness, is_faulty or stops, "soundness of\n{text}")
+    expect_verdict(soundness, is_unsound, "soundness of\n{text}")
     expect stops == (soundness is :broken(trace) and trace.finding is :time_stops(_))
     if stops and soundness is :broken(trace) {
       expect regions.has_time_stopped(plain, trace.end, i128(unit) * 10.pow(trace.run.places))
@@ -331,8 +332,10 @@ fn compare_stopping(seed: Int) -> Bool {
   cramped = random_models.cramped_model(seed)
   stops = regions.can_stop_time(cramped)
   soundness = check_soundness(cramped, 100_000)
-  expect_verdict(soundness, stops, "soundness of\n{model_text.text_of(cramped)}")
-  if soundness is :broken(trace) {
+  is_unsound = stops or regions.lacks_timeout(cramped)
+  expect_verdict(soundness, is_unsound, "soundness of\n{model_text.text_of(cramped)}")
+  expect stops == (soundness is :broken(trace) and trace.finding is :time_stops(_))
+  if stops and soundness is :broken(trace) {
     expect regions.has_time_stopped(cramped, trace.end, 10.pow(trace.run.places))
   }
 
@@ -347,6 +350,62 @@ test "so it does in a fixed set of those, which has plenty of each outcome" {
   set_time_limit(120s)
   stopping = List.filled_by(10_000, seed => compare_stopping(seed)).count(stops => stops)
   expect 3000 <= stopping <= 7000
+}
+
+// `stretched` is the plain model, with `unit` ticks for each of its own. Returns what was found.
+fn compare_timeouts(plain: Model, stretched: Model, _unit: Int) -> Text {
+  if regions.has_faulty_step(plain) { return "faulty" }
+  is_lacking = regions.lacks_timeout(plain)
+  soundness = check_soundness(stretched, 100_000)
+  expect_verdict(soundness, is_lacking, "timeouts of\n{model_text.text_of(stretched)}")
+  if is_lacking { "lacking" } else { "sound" }
+}
+
+fn compare_rescued(seed: Int) -> List<Text> {
+  unit = random_models.units[seed.floor_mod(random_models.units.size)]
+  plain = random_models.with_rescuer(random_models.random_model(seed))
+  stretched = random_models.with_rescuer(random_models.random_model(seed, unit))
+  cramped = random_models.with_rescuer(random_models.cramped_model(seed))
+  [compare_timeouts(plain, stretched, unit), "cramped {compare_timeouts(cramped, cramped, 1)}"]
+}
+
+test "a timeout is missing just when the plain checker says so" (seed: Int) {
+  set_time_limit(120s)
+  _ = compare_rescued(seed)
+}
+
+test "so it is in a fixed set of models, which has plenty of each outcome" {
+  set_time_limit(120s)
+  var counts = Map<Text, Int>()
+  for seed in 0..600 {
+    for outcome in compare_rescued(seed) { counts.increment(outcome) }
+  }
+
+  expect counts.size == 5 and counts.values().all(count => count >= 50)
+}
+
+// The harm, put without the rule: whatever the Plc expects, the valve takes as long as it does.
+test "a deadline is never proved if the machine that answers may take longer" {
+  (patience, slowest, due) = (each(1..=3), each(1..=3), each(1..=3))
+  parsed = parser.parse("""
+    signal request, reply
+    machine Plc \{
+      clock t
+      state idle state waiting while t {each("<", "<=")} {patience}s state done
+      idle -> waiting send request reset t
+      waiting -> done receive reply
+      {each("", "waiting -> done when t < 1s", "waiting -> done when t > 500ms")}
+    }
+    machine Valve \{
+      clock t
+      state idle state busy while t <= {slowest}s
+      idle -> busy receive request reset t
+      busy -> idle send reply
+    }
+    limit l: after request expect reply within {due}s
+    """)
+  verdict = check_limit(parsed, parsed.limits[0].rule, check_soundness(parsed, 1000), 1000)
+  expect slowest <= due or verdict is not :proved(_)
 }
 
 // A machine that only listens to the others, and ends up in a state that it can't get out of.

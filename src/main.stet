@@ -84,9 +84,10 @@ fn print(text: Str) {
   }
 }
 
-// No run of the model takes a faulty step, or breaks a limit that was asked for.
+// No run of the model takes a faulty step, lacks a timeout, or breaks a limit that was asked for.
 spec fn is_all_kept(model: Model, names: [Text]) -> Bool {
   runs.is_kept(model, :soundness)
+    and runs.has_timeouts(model)
     and (every name in names {
       any limit in model.limits { limit.name == name }
     })

@@ -127,6 +127,36 @@ pub spec fn Instant.is_broadcast(
     and @is_broadcast(model, sender, signal, actions[..actions.size - 1], machine)
 }
 
+// The machines can wait until a `while` runs out, and then none of those whose `while` does has an
+// edge of its own to take.
+pub spec fn Instant.lacks_timeout(self, model: Model) -> Bool {
+  opaque
+  any halves: Int { @lacks_timeout_after(model, halves) }
+}
+
+// The wait is counted in halves of the clocks' unit. So the last moment at which the machines may
+// stay is at a `<=`, or is so near to a `<` that no test can tell it from any that's nearer.
+pub spec fn Instant.lacks_timeout_after(self, model: Model, halves: Int) -> Bool {
+  last = @after_halves(halves)
+  next = @after_halves(halves + 1)
+  halves >= 0 and last.may_stay(model) and not next.may_stay(model) and every action: Action {
+    not (last.can_start(model, action) and next.overstays(model, action.machine))
+  }
+}
+
+pub spec fn Instant.after_halves(self, halves: Int) -> Instant {
+  Instant { ..self, clocks: @clocks.map(clock => 2 * clock + halves), scale: 2 * @scale }
+}
+
+pub spec fn Instant.can_start(self, model: Model, action: Action) -> Bool {
+  @is_enabled(model, action) and edge_of(model, action).receives is none
+}
+
+pub spec fn Instant.overstays(self, model: Model, machine: Int) -> Bool {
+  @states.get(machine) is some(state)
+    and any test in stay_of(model, machine, state) { not @passes(test) }
+}
+
 // Where a step leads. This is none if the step is faulty, by taking a variable out of its range or
 // leaving a `while` false.
 pub spec fn Instant.after(self, model: Model, actions: [Action]) -> Instant? {

@@ -93,6 +93,25 @@ pub fn has_faulty_step(model: Model) -> Bool {
   })
 }
 
+pub fn lacks_timeout(model: Model) -> Bool {
+  reachable(model, none).keys().any(region => {
+    late = region.running_out(model)
+    not late.is_empty() and not region.can_move_any(model, late)
+  })
+}
+
+// The machines that may not stay for the next region.
+fn Region.running_out(self, model: Model) -> List<Size> {
+  later = @later()
+  List.filled_by(model.machines.size, machine => Size(machine)).filter(machine => {
+    not model.machines[machine].states[@states[machine]].stay.all(test => later.holds(:clock(test)))
+  })
+}
+
+fn Region.can_move_any(self, model: Model, machines: [Size]) -> Bool {
+  @steps(model).any(step => machines.has(step[0].0))
+}
+
 pub fn can_stop_time(model: Model) -> Bool {
   not stuck_regions(model, first_region(model)).is_empty()
 }

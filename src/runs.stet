@@ -27,6 +27,16 @@ pub spec fn breaks(model: Model, goal: Goal, run: Run) -> Bool {
   }
 }
 
+// In no run does a `while` run out with only other machines to let time go on.
+pub spec fn has_timeouts(model: Model) -> Bool {
+  opaque
+  every run: Run {
+    if run.scale > 0 and reached(model, run.scale, run.steps) is some(now) {
+      not now.lacks_timeout(model)
+    }
+  }
+}
+
 // The model allows every delay and step, and none is faulty, unless it's the last.
 pub spec fn is_possible(model: Model, scale: Int, steps: [Step]) -> Bool {
   last = steps.last() else return true
