@@ -12,8 +12,9 @@ None.
 3. `<` is never taken for `<=`, nor `>` for `>=`.
 4. Running out of budget is never reported as a proof.
 5. These mistakes in my model never earn me a proof: stopping time, entering a state whose `while` is
-   already false, taking a variable out of its range, and receiving a signal that no edge sends, or
-   making it a trigger.
+   already false, taking a variable out of its range, a `while` that runs out when no machine whose
+   `while` runs out then has an edge of its own to take, and receiving a signal that no edge sends,
+   or making it a trigger.
 6. No run waits longer than a worst time that's printed, and none reaches one that's printed with
    `just under`. So I can copy it into my limit, after `within` or `before`, and no run breaks that.
 7. A worst time is never overstated: no tighter limit would hold.
@@ -44,9 +45,13 @@ None.
 - A deadline that never starts to run is proved, with a remark that says so.
 - Machines that can go no further, but may wait for ever, are no fault.
 - A limit's counterexample is printed even if the model has a fault, and uses no faulty step.
-- Only the first fault that's found is printed. Time stopping is looked for last.
+- Only the first fault that's found is printed. Faulty steps are looked for first, then stopped
+  time, and then a missing timeout.
 - A trace to where time stops goes on until no step is left, or the steps only go in circles. It
   names the machine whose `while` runs out first there, or all of them if there's a tie.
+- A trace to a missing timeout ends where the `while` runs out, or at most 1us short of a `<`, and
+  names the machines in the same way. None of them has an edge of its own ready at that end.
+- Looking for a missing timeout takes nothing from the budget that's left for the rest.
 - A trace takes each step as early as it can in whole milliseconds, or in finer steps if it has to.
 - `while` takes only upper bounds, joined by `and`. `while t < 0s` and `before 0s` are refused.
 - Only its own machine can reset a clock. A `const` is a time, and is declared before any `const`

@@ -80,6 +80,13 @@ BROKEN: stops
 a state and can't, or can only go in circles), enters a state whose `while` is already false, or takes
 a variable out of its range. A fault would hide runs, so no limit is proved until the model is sound.
 
+**A missing timeout** is a fault too, and is looked for last. A `while` can force another machine to
+hurry: a Plc that waits `while t <= 2s` for a reply, with no other way out, would hide every run in
+which the reply takes longer. So the model has a fault if, in some run, a `while` runs out, and no
+machine whose `while` runs out then has an edge of its own to take. That's an edge with no `receive`,
+whose `when` is true at that moment, or just before it for `<`. `t < 2s` runs out before `t <= 2s`.
+The rule has a limit: an edge that's ready, but doesn't free its machine, hides the mistake.
+
 **The budget** is how many zones and moves each check may keep, 2,000,000 by default. It isn't a
 limit on memory or time. Using it all can take a few gigabytes, and about ten with 30 clocks. The
 work grows steeply with the clocks that run independently: five free-running two-state machines take

@@ -203,7 +203,7 @@ fn joined(first: Case, second: Case) -> Case {
   first.filter(each => not implies(added, each)) + added
 }
 
-fn is_within_some(inner: Case, cases: [Case]) -> Bool {
+pub fn is_within_some(inner: Case, cases: [Case]) -> Bool {
   cases.any(outer => is_within(inner, outer))
 }
 

@@ -6,7 +6,8 @@ import ./progress
 import ./replay { Run, TimedStep, Trace }
 import ./runs
 import ./schedule { Leg }
-import ./search { Stage }
+import ./search { Place, Stage }
+import ./timeouts
 
 pub type Verdict =
   | proved(is_idle: Bool)  // An idle limit is a deadline that never starts to run.
@@ -58,6 +59,9 @@ fn check(model: Model, goal: Goal, budget_size: Size) -> Verdict {
 fn decide(network: Network, edit budget: Budget) -> Verdict {
   claim if succeeds { Budget.spend never failed }
 
+  // Looking for timeouts keeps no zones, and lists only cases that the search does. So on a copy of
+  // the budget, it can't leave a model undecided.
+  var spare = copy budget
   places = match search.explore(network, edit budget) {
     :found(path) => return :broken(trace_of(network, path))
     :exhausted(all) => all
@@ -65,12 +69,20 @@ fn decide(network: Network, edit budget: Budget) -> Verdict {
 
   match network.goal {
     :soundness => {
-      path = progress.find_stop(places, network.stopwatch(), edit budget) else return :proved(false)
+      path = progress.find_stop(places, network.stopwatch(), edit budget)
+        else return check_timeouts(network, places, edit spare)
       :broken(trace_of(network, path))
     }
     :limit(:forbid(_)) => :proved(false)
     :limit(:deadline(_)) => :proved(not places.any(place => place.has_wait()))
   }
+}
+
+fn check_timeouts(network: Network, places: [Place], edit budget: Budget) -> Verdict {
+  path = timeouts.find_missing(network, places, edit budget) else return :proved(false)
+  trace = replay.confirm_missing_timeout(network.model, trace_of(network, path))
+    else panic("a missing timeout didn't survive its replay")
+  :broken(trace)
 }
 
 // Widening only adds points that behave like real ones, so every path that's found has delays.

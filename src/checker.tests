@@ -353,12 +353,16 @@ test "so it does in a fixed set of those, which has plenty of each outcome" {
 }
 
 // `stretched` is the plain model, with `unit` ticks for each of its own. Returns what was found.
-fn compare_timeouts(plain: Model, stretched: Model, _unit: Int) -> Text {
+fn compare_timeouts(plain: Model, stretched: Model, unit: Int) -> Text {
   if regions.has_faulty_step(plain) { return "faulty" }
   is_lacking = regions.lacks_timeout(plain)
   soundness = check_soundness(stretched, 100_000)
   expect_verdict(soundness, is_lacking, "timeouts of\n{model_text.text_of(stretched)}")
-  if is_lacking { "lacking" } else { "sound" }
+  :broken(trace) = soundness else return "sound"
+  :missing_timeout(machines) = trace.finding else panic("a rescued model can't stop time")
+  scale = i128(unit) * 10.pow(trace.run.places)
+  expect regions.without_timeout(plain, trace.end, scale) == machines
+  "lacking"
 }
 
 fn compare_rescued(seed: Int) -> List<Text> {
@@ -427,11 +431,12 @@ fn culprit_text(seed: Int, unit: Int) -> Text {
     """
 }
 
-// Returns false if the seed's own model isn't sound, and so could share the blame.
+// Returns false if the seed's own model has a fault that could share the blame.
 fn check_blame(seed: Int) -> Bool {
   for unit in [1, 1_000_001] {
     others = random_models.random_model(seed, unit)
-    if check_soundness(others, 100_000) is not :proved(_) { return false }
+    verdict = check_soundness(others, 100_000)
+    if verdict is :broken(own) and own.finding is not :missing_timeout(_) { return false }
     parsed = parser.parse(model_text.text_of(others) + culprit_text(seed, unit))
     :broken(trace) = check_soundness(parsed, 100_000) else panic("time has to stop")
     expect trace.finding == :time_stops([others.machines.size])

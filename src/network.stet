@@ -22,7 +22,8 @@ pub type Network {
   pub readonly goal: read Goal,
   pub readonly is_timed: Bool,  // If not, a deadline's waits start and end, but are never late.
   ceilings: Ceilings,
-  leaving: List<List<List<Action>>>,  // For each machine and state, the edges out of it.
+  // For each machine and state, the edges out of it.
+  pub readonly leaving: List<List<List<Action>>>,
 }
   claim meaning.is_well_formed(@model), meaning.suits(@goal, @model)
   claim @width == @model.clocks.size + 2
@@ -34,7 +35,7 @@ pub type Network {
     }
   }
 
-spec fn leaves(model: Model, action: Action, machine: Int, state: Int) -> Bool {
+pub spec fn leaves(model: Model, action: Action, machine: Int, state: Int) -> Bool {
   has_edge(model, action) and action.machine == machine and edge_of(model, action).from == state
 }
 
@@ -153,7 +154,7 @@ pub fn Network.stay(self, situation: Situation) -> Case {
   constraints
 }
 
-fn Network.stay_of(self, machine: Size, state: Size) -> Case {
+pub fn Network.stay_of(self, machine: Size, state: Size) -> Case {
   spec tests = meaning.stay_of(@model, machine, state)
   claim result.size == tests.size
   claim every at, test in tests {

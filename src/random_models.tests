@@ -85,15 +85,17 @@ pub fn circling_model(seed: Int) -> Model {
   made
 }
 
-// Adds a machine that may send all the others to safety at any time, but never has to. So where time
-// would have stopped, a timeout is likely to be missing.
+// Adds a machine that may send all the others to safety at any time, but never has to. So where
+// time would have stopped, a timeout is likely to be missing.
 pub fn with_rescuer(take made: Model) -> Model {
   help = made.signals.size
   made.signals.push("help")
   for edit machine in made.machines {
     safe = machine.states.size
     machine.states.push(State { name: "safe" })
-    for from in 0..safe { machine.edges.push(Edge { line: 0, from, to: safe, receives: help }) }
+    for from in 0..safe {
+      machine.edges.push(Edge { line: 0, from, to: safe, receives: help })
+    }
   }
 
   made.machines.push(Machine {

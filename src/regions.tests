@@ -100,6 +100,20 @@ pub fn lacks_timeout(model: Model) -> Bool {
   })
 }
 
+// The machines whose `while` runs out first from this moment, unless one has an edge of its own to
+// take, now or then. The moment's clocks count `scale` to a tick.
+pub fn without_timeout(model: Model, moment: Snapshot, scale: i128) -> List<Size>? {
+  start = region_at(moment, scale)
+  var last = copy start
+  while last.running_out(model).is_empty() {
+    if last.later() == last { return none }
+    last = last.later()
+  }
+
+  late = last.running_out(model)
+  if start.can_move_any(model, late) or last.can_move_any(model, late) { none } else { late }
+}
+
 // The machines that may not stay for the next region.
 fn Region.running_out(self, model: Model) -> List<Size> {
   later = @later()
@@ -118,6 +132,11 @@ pub fn can_stop_time(model: Model) -> Bool {
 
 // Whether no run from this moment lets a tick pass. Its clocks count `scale` to a tick.
 pub fn has_time_stopped(model: Model, moment: Snapshot, scale: i128) -> Bool {
+  start = region_at(moment, scale)
+  stuck_regions(model, start).has(start)
+}
+
+fn region_at(moment: Snapshot, scale: i128) -> Region {
   readings = moment.clocks.map(clock => {
     rank = moment.clocks.count(other => 0 < other % scale <= clock % scale)
     if clock > longest_time * scale {
@@ -135,7 +154,7 @@ pub fn has_time_stopped(model: Model, moment: Snapshot, scale: i128) -> Bool {
   }
 
   start.renumber()
-  stuck_regions(model, start).has(start)
+  start
 }
 
 // This lets the checker's clock tick for ever, and works back from the regions where it does.

@@ -22,6 +22,7 @@ pub type Finding =
   | late_arrival(machine: Size)
   | out_of_range(OutOfRange)
   | time_stops(machines: List<Size>)
+  | missing_timeout(machines: List<Size>)
 
 pub type Flaw = bad_delay | bad_step | nothing_wrong
 
@@ -53,13 +54,14 @@ pub spec fn instant_of(snapshot: Snapshot, scale: Int) -> Instant {
 }
 
 // The trace is a run of the model that breaks the goal, and it ends as it says. Where time stops,
-// it's a run after which the machines can't wait for another tick.
+// or a timeout is missing, it's a run after which the machines can't wait for another tick.
 pub spec fn Trace.is_true(self, model: Model, goal: Goal) -> Bool {
   opaque
   run = exact(@run)
   end = instant_of(@end, run.scale)
   is_there = runs.reached(model, run.scale, run.steps) == end
   is_broken = runs.breaks(model, goal, run)
+  is_at_standstill = not runs.later(end, run.scale).may_stay(model)
   match @finding {
     :forbidden => is_broken and goal is :limit(:forbid(_)) and is_there
     :missed(deadline, waited) => is_broken
@@ -67,8 +69,9 @@ pub spec fn Trace.is_true(self, model: Model, goal: Goal) -> Bool {
       and is_there
       and runs.waits(model, deadline, run.scale, run.steps).first() == waited
     :late_arrival(_) | :out_of_range(_) => is_broken and goal is :soundness
-    :time_stops(_) =>
-      goal is :soundness and is_there and not runs.later(end, run.scale).may_stay(model)
+    :time_stops(_) => goal is :soundness and is_there and is_at_standstill
+    :missing_timeout(_) =>
+      goal is :soundness and is_there and is_at_standstill and end.lacks_timeout(model)
   }
 }
 
@@ -91,6 +94,43 @@ pub fn confirm(model: Model, goal: Goal, take run: Run) -> Trace {
   prove player.has_played(goal, steps)
   finding = player.finding(goal) else fail Flaw.nothing_wrong
   Trace { run, end: player.now, finding }
+}
+
+// Takes a trace to a standstill, and confirms that no machine that's running out has a timeout.
+pub fn confirm_missing_timeout(model: Model, take trace: Trace) -> Trace? {
+  require trace.end.states.size == model.machines.size
+  claim if result is some(confirmed) and (old trace).is_true(model, :soundness) {
+    confirmed.is_true(model, :soundness)
+  }
+
+  :time_stops(machines) = trace.finding else return none
+  player = Player { model, scale: 10.pow(trace.run.places), now: trace.end }
+  (time_left, is_inclusive) = try player.end_of_stay(machines[0])
+  if not player.lacks_timeout_after(2 * time_left - Int(not is_inclusive)) { return none }
+  Trace { ..trace, finding: :missing_timeout(machines) }
+}
+
+fn Player.lacks_timeout_after(self, halves: i128) -> Bool {
+  claim if result { @instant().lacks_timeout_after(@model, halves) }
+
+  last = @after_halves(halves)
+  next = @after_halves(halves + 1)
+  if halves < 0 or last.overstayer() is not none or next.overstayer() is none { return false }
+  for index, machine in @model.machines {
+    if machine.states[@now.states[index]].stay.all(test => next.passes(test)) { continue }
+    if machine.edges.any(edge => edge.receives is none and last.is_enabled(index, edge)) {
+      return false
+    }
+  }
+
+  true
+}
+
+fn Player.after_halves(self, halves: i128) -> Player {
+  claim identical(result.model, @model), result.instant() == @instant().after_halves(halves)
+
+  clocks = @now.clocks.map(clock => 2 * clock + halves)
+  Player { model: @model, scale: 2 * @scale, now: Snapshot { ..@now, clocks } }
 }
 
 fn Player.play(edit self, goal: Goal, step: TimedStep, steps: ProofOnly<List<Step>>) {

@@ -72,15 +72,19 @@ fn finding_text(model: Model, trace: Trace) -> Text {
     :missed(deadline, waited) => wait_text(trace, waited, missed: deadline)
     :late_arrival(machine) =>
       "The 'while' of {state_name(model, trace, machine)} is already false. Is a reset missing?"
-    :time_stops(machines) => {
-      states = machines.map(machine => state_name(model, trace, machine)).join(" and of ")
-      "Time stops here: the 'while' of {states} is running out, and no steps let time go on."
-    }
+    :time_stops(machines) => "Time stops here: the {running_out_text(model, trace, machines)}, and no steps let time go on."
+    :missing_timeout(machines) => "The {running_out_text(model, trace, machines)}, "
+      + "and only another machine can let time go on. Is a timeout missing?"
     :out_of_range(update) => {
       variable = model.variables[update.variable]
       "This would set {variable.name} to {update.value}, outside {variable.low}..{variable.high}."
     }
   }
+}
+
+fn running_out_text(model: Model, trace: Trace, machines: [Size]) -> Text {
+  states = machines.map(machine => state_name(model, trace, machine)).join(" and of ")
+  "'while' of {states} is running out"
 }
 
 fn wait_text(trace: Trace, waited: i128, missed: read Deadline?) -> Text {
