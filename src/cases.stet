@@ -180,30 +180,71 @@ pub fn both(firsts: [Case], seconds: [Case], edit budget: Budget) -> List<Case> 
   // Bounds on different things never make a case needless, and comparing many cases is slow.
   should_compare = firsts.any(first => seconds.any(second => share_a_gap(first, second)))
   var found = firsts.filter(first => is_within_some(first, seconds))
-  for first in firsts.filter(first => not is_within_some(first, seconds)) {
-    for second in seconds {
-      if contradict(first, second) { continue }
-      case = joined(first, second)
-      if should_compare {
-        if is_within_some(case, found) { continue }
-        found.retain(known => not is_within(known, case))
+  spec unchanged = found
+  for i, first in firsts {
+    invariant every point: Point {
+      if point.scale > 0 {
+        holds_in_some(found, point)
+          == (holds_in_some(unchanged, point)
+            or (holds_in_some(firsts[..i], point) and holds_in_some(seconds, point)))
+      }
+    }
+
+    if is_within_some(first, seconds) { continue }
+    spec earlier = found
+    for j, second in seconds {
+      invariant every point: Point {
+        if point.scale > 0 {
+          holds_in_some(found, point)
+            == (holds_in_some(earlier, point)
+              or (all_hold(first, point) and holds_in_some(seconds[..j], point)))
+        }
       }
 
-      if not found.is_empty() { budget.spend() }
-      found.push(case)
+      if contradict(first, second) { continue }
+      add_case(edit found, joined(first, second), should_compare, edit budget)
     }
   }
 
   found
 }
 
+fn add_case(edit cases: List<Case>, take case: Case, should_compare: Bool, edit budget: Budget) {
+  claim if succeeds {
+    every point: Point {
+      if point.scale > 0 {
+        holds_in_some(cases, point)
+          == (holds_in_some(old cases, point) or all_hold(old case, point))
+      }
+    }
+  }
+
+  if should_compare {
+    if is_within_some(case, cases) { return }
+    cases.retain(known => not is_within(known, case))
+  }
+
+  if not cases.is_empty() { budget.spend() }
+  cases.push(case)
+}
+
 // The constraints of both cases, apart from those that the other's make needless.
 fn joined(first: Case, second: Case) -> Case {
+  claim every point: Point {
+    if point.scale > 0 {
+      all_hold(result, point) == (all_hold(first, point) and all_hold(second, point))
+    }
+  }
+
   added = second.filter(each => not implies(first, each))
   first.filter(each => not implies(added, each)) + added
 }
 
 pub fn is_within_some(inner: Case, cases: [Case]) -> Bool {
+  claim every point: Point {
+    if result and point.scale > 0 and all_hold(inner, point) { holds_in_some(cases, point) }
+  }
+
   cases.any(outer => is_within(inner, outer))
 }
 

@@ -163,6 +163,12 @@ fn Search.follow(edit self, node: Node, edit budget: Budget) -> Move? {
       if zone.has(point) { is_taken(@places, survey.exits[k], point) }
     }
 
+    invariant if latest is some((target, known)) {
+      target < @places.size and every point: Point {
+        if known.has(point) { has_arrived(@places, target, point) }
+      }
+    }
+
     next = after_move(zone, exit.move) else continue
     if latest is some((target, known)) and target == exit.target and known == next { continue }
     latest = (exit.target, next)

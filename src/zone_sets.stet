@@ -44,13 +44,18 @@ pub fn ZoneSet.add(edit self, take zone: Zone) -> Bool {
 
 // The last slot before `before` whose zone is related to this one as the query asks.
 fn ZoneSet.last_match(self, before: Size, query: Query, zone: Zone) -> Size? {
-  @index.last_match(query, zone, slot => {
-    slot < before and @slots[slot] is some(kept) and match query {
-      :includes => kept.includes(zone)
-      :is_included => zone.includes(kept)
-      :overlaps => kept.overlaps(zone)
-    }
-  })
+  claim if result is some(slot) { @is_match(slot, query, zone) }
+
+  @index.last_match(query, zone, slot => slot < before and @is_match(slot, query, zone))
+}
+
+fn ZoneSet.is_match(self, slot: Size, query: Query, zone: Zone) -> Bool {
+  kept = @slots[slot] else return false
+  match query {
+    :includes => kept.includes(zone)
+    :is_included => zone.includes(kept)
+    :overlaps => kept.overlaps(zone)
+  }
 }
 
 // The smallest zone that includes the set, unless that's empty.
