@@ -154,8 +154,9 @@ tested, apart from when the words "proved" and "the model is sound" are used.
 - If a limit is called proved, no run of the model breaks it. That covers `and`, `or` and `not`,
   strict and inclusive bounds, signals, resets, variables, and when a deadline starts and ends.
   The same goes for a limit that's undecided only because the model isn't known to be sound.
-- If the model is called sound, no run takes a variable out of its range or enters a state whose
-  `while` is false. No run stops time either, but that part is only tested (see below).
+- If the model is called sound, no run takes a variable out of its range, enters a state whose
+  `while` is false, or lacks a timeout by the rule above. No run stops time either, but that part is
+  only tested (see below).
 - A limit is called proved only if the model was called sound. Neither is said if the budget ran out
   during that check.
 - No run waits longer than a measured worst time, or reaches one that's `just under`. With `no wait`,
@@ -173,6 +174,8 @@ tested, apart from when the words "proved" and "the model is sound" are used.
   breaking the limit, or in a faulty step.
 - A trace to where time stops can really happen, and the machines can't wait another microsecond at
   its end. That no step would free them is only tested.
+- A trace to a missing timeout can really happen. A `while` runs out within a microsecond of its end,
+  and no machine whose `while` runs out then has an edge of its own to take.
 - The trace of a worst run can really happen. It ends in a wait of the worst time, or at most 1ms
   less for `just under`, and it breaks the limit if any run does.
 - A measured worst time isn't overstated: some run breaks every tighter limit.

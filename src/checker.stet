@@ -79,6 +79,8 @@ fn decide(network: Network, edit budget: Budget) -> Verdict {
 }
 
 fn check_timeouts(network: Network, places: [Place], edit budget: Budget) -> Verdict {
+  proved require search.is_exhausted(network, places)
+
   path = timeouts.find_missing(network, places, edit budget) else return :proved(false)
   trace = replay.confirm_missing_timeout(network.model, trace_of(network, path))
     else panic("a missing timeout didn't survive its replay")

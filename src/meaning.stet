@@ -131,8 +131,10 @@ pub spec fn Instant.is_broadcast(
 // edge of its own to take.
 pub spec fn Instant.lacks_timeout(self, model: Model) -> Bool {
   opaque
-  any halves: Int { @lacks_timeout_after(model, halves) }
+  any wait: Wait { @lacks_timeout_after(model, wait.halves) }
 }
+
+pub spec data Wait { halves: Int }  // Unlike a bare Int in an `any`, this may be any size.
 
 // The wait is counted in halves of the clocks' unit. So the last moment at which the machines may
 // stay is at a `<=`, or is so near to a `<` that no test can tell it from any that's nearer.
@@ -142,6 +144,11 @@ pub spec fn Instant.lacks_timeout_after(self, model: Model, halves: Int) -> Bool
   halves >= 0 and last.may_stay(model) and not next.may_stay(model) and every action: Action {
     not (last.can_start(model, action) and next.overstays(model, action.machine))
   }
+}
+
+pub proof fn shows_lack(now: Instant, model: Model, wait: Wait) {
+  require now.lacks_timeout_after(model, wait.halves)
+  claim now.lacks_timeout(model)
 }
 
 pub spec fn Instant.after_halves(self, halves: Int) -> Instant {

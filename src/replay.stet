@@ -111,7 +111,7 @@ pub fn confirm_missing_timeout(model: Model, take trace: Trace) -> Trace? {
 }
 
 fn Player.lacks_timeout_after(self, halves: i128) -> Bool {
-  claim if result { @instant().lacks_timeout_after(@model, halves) }
+  claim if result { @instant().lacks_timeout(@model) }
 
   last = @after_halves(halves)
   next = @after_halves(halves + 1)
@@ -123,6 +123,7 @@ fn Player.lacks_timeout_after(self, halves: i128) -> Bool {
     }
   }
 
+  proof meaning.shows_lack(@instant(), @model, meaning.Wait { halves })
   true
 }
 

@@ -300,3 +300,28 @@ pub proof fn keeps_limit(network: Network, places: [Place], limit: Deadline) {
     }
   }
 }
+
+// The instant is at some point of a place's zones.
+pub spec fn holds_instant(network: Network, places: [Place], now: meaning.Instant) -> Bool {
+  any place in places, point: Point {
+    network.fits(point) and place.zones.has(point) and place.situation.at(point) == now
+  }
+}
+
+pub proof fn holds_every_end(network: Network, places: [Place], run: runs.Run) {
+  require is_exhausted(network, places), run.scale > 0
+  claim if runs.reached(network.model, run.scale, run.steps) is some(now) {
+    holds_instant(network, places, now)
+  }
+
+  if runs.reached(network.model, run.scale, run.steps) is some(now) {
+    has_run(network, places, run.scale, run.steps)
+    prove every spot: Spot {
+      if is_end_of(network, places, spot, run.scale, run.steps) {
+        holds_instant(network, places, now)
+      }
+    } by {
+      is_surveyed(network, places, spot)
+    }
+  }
+}
