@@ -314,14 +314,7 @@ pub proof fn holds_every_end(network: Network, places: [Place], run: runs.Run) {
     holds_instant(network, places, now)
   }
 
-  if runs.reached(network.model, run.scale, run.steps) is some(now) {
+  if runs.reached(network.model, run.scale, run.steps) is not none {
     has_run(network, places, run.scale, run.steps)
-    prove every spot: Spot {
-      if is_end_of(network, places, spot, run.scale, run.steps) {
-        holds_instant(network, places, now)
-      }
-    } by {
-      is_surveyed(network, places, spot)
-    }
   }
 }
