@@ -163,6 +163,9 @@ pub fn always_if(holds: Bool) -> List<Case> {
   if holds { [[]] } else { [] }
 }
 
+// Up to this many cases cost little, and are left as written. Their order decides which run is shown.
+const few_cases = 32
+
 // The cases in which one of each list holds. Their number can double with each part of a condition,
 // so one that's within another is left out, and all new ones but the first are paid for.
 pub fn both(firsts: [Case], seconds: [Case], edit budget: Budget) -> List<Case> {
@@ -178,8 +181,9 @@ pub fn both(firsts: [Case], seconds: [Case], edit budget: Budget) -> List<Case> 
   claim if succeeds and are_bare(firsts) and are_bare(seconds) { are_bare(result) }
 
   // Bounds on different things never make a case needless, and comparing many cases is slow.
-  should_compare = firsts.any(first => seconds.any(second => share_a_gap(first, second)))
-  var found = firsts.filter(first => is_within_some(first, seconds))
+  should_compare = firsts.size * seconds.size > few_cases
+    and firsts.any(first => seconds.any(second => share_a_gap(first, second)))
+  var found = firsts.filter(first => should_compare and is_within_some(first, seconds))
   spec unchanged = found
   for i, first in firsts {
     invariant every point: Point {
@@ -190,7 +194,7 @@ pub fn both(firsts: [Case], seconds: [Case], edit budget: Budget) -> List<Case> 
       }
     }
 
-    if is_within_some(first, seconds) { continue }
+    if should_compare and is_within_some(first, seconds) { continue }
     spec earlier = found
     for j, second in seconds {
       invariant every point: Point {
