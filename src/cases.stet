@@ -163,8 +163,12 @@ pub fn always_if(holds: Bool) -> List<Case> {
   if holds { [[]] } else { [] }
 }
 
-// Up to this many cases cost little, and are left as written. Their order decides which run is shown.
+// Up to this many cases cost little, and are left as written. Their order decides which run is
+// shown.
 const few_cases = 32
+
+// Past this many, comparing each with the rest takes too long, and the budget doesn't count that.
+const many_cases = 4096
 
 // The cases in which one of each list holds. Their number can double with each part of a condition,
 // so one that's within another is left out, and all new ones but the first are paid for.
@@ -180,8 +184,8 @@ pub fn both(firsts: [Case], seconds: [Case], edit budget: Budget) -> List<Case> 
 
   claim if succeeds and are_bare(firsts) and are_bare(seconds) { are_bare(result) }
 
-  // Bounds on different things never make a case needless, and comparing many cases is slow.
-  should_compare = firsts.size * seconds.size > few_cases
+  // Bounds on different things never make a case needless.
+  should_compare = few_cases < firsts.size * seconds.size <= many_cases
     and firsts.any(first => seconds.any(second => share_a_gap(first, second)))
   var found = firsts.filter(first => should_compare and is_within_some(first, seconds))
   spec unchanged = found

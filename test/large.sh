@@ -93,6 +93,25 @@ for rows in 12 24; do
   expect_text 'proved: stays_on'
 done
 
+# A condition with 177,147 cases, none of them within another.
+{
+  echo 'machine M { clock t0, t1, t2, t3, t4, t5, t6, t7, t8, t9, t10 state a state b a -> b when M.a'
+  for n in $(seq 0 10); do echo "and t$n != 1s and t$n != 2s"; done
+  echo '}'
+} > model
+expect_exit 0
+
+# A missing timeout that only shows after 180,000 steps.
+cat > model <<'END'
+signal go
+machine Plc { clock t state on while t <= 20ms on -> on when t == 20ms reset t }
+machine Wash { clock t state on while t < 1h state done on -> done receive go }
+machine Farmer { state away away -> away send go }
+END
+expect_exit 1
+expect_text '+0.019999s  3599.999999s  (time passes)'
+expect_text "The 'while' of Wash.on is running out, and only another machine can let time go on."
+
 # Fine delays: 100,000 of them, each above zero, inside one microsecond.
 cat > model <<'END'
 var n: 0..100000 = 0
