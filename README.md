@@ -13,7 +13,7 @@ possible delays, or prints steps and exact delays that break it.
 |-|-|
 | 0 | The model is sound, and every limit that was checked is proved, and no worst time is undecided. |
 | 1 | A limit is broken, or the model has a fault. A trace is printed. |
-| 2 | The model or the command line couldn't be read, or the output couldn't be written. |
+| 2 | The model or the command line was refused or couldn't be read, or the output couldn't be written. |
 | 3 | Nothing was found broken, but the budget ran out, so something is undecided. |
 
 ## A model
@@ -90,7 +90,8 @@ The rule has a limit: an edge that's ready, but doesn't free its machine, hides 
 **The budget** is how many zones and moves each check may keep, 2,000,000 by default. It isn't a
 limit on memory or time. Using it all can take a few gigabytes, and about ten with 30 clocks. The
 work grows steeply with the clocks that run independently: five free-running two-state machines take
-seconds, and six take minutes at least.
+seconds, and six take minutes at least. A 20ms scan beside a pulsator and a one-minute timer takes a
+few seconds for each check, and a table of 24 guarded edges that's read on each scan about one.
 
 ## Repeated steps
 
@@ -198,7 +199,8 @@ as only upper bounds in a `while`.
 - That `over 1000h` is only said when some run waits that long.
 - The remark that a deadline never starts to run, and which machine or variable a fault is blamed on.
 
-Verdicts and worst times on random models are compared with those of a separate, plain checker that
-uses no zones. Those models have up to three machines and three clocks. Their times are up to three
-units, and each is tried with units from a microsecond to 333h, so none mixes very short and very
-long times. Only a few models that were written by hand do that.
+Verdicts, missing timeouts and worst times on random models are compared with those of a separate,
+plain checker that uses no zones. Those models have up to three clocks, and up to three machines
+besides one that can free the others. Their times are up to three units, and the units go
+from a microsecond to 333h, but no model mixes very short and very long times. Only a few models
+that were written by hand do that.
