@@ -44,7 +44,7 @@ pub fn ZoneSet.add(edit self, take zone: Zone) -> Bool {
 
 // The last slot before `before` whose zone is related to this one as the query asks.
 fn ZoneSet.last_match(self, before: Size, query: Query, zone: Zone) -> Size? {
-  claim if result is some(slot) { @is_match(slot, query, zone) }
+  claim if result is some(slot) { slot < before and @is_match(slot, query, zone) }
 
   @index.last_match(query, zone, slot => slot < before and @is_match(slot, query, zone))
 }
