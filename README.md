@@ -76,18 +76,29 @@ BROKEN: stops
   signal, or a condition with no clocks. For any other rule, write a machine that listens to
   signals and has a bad state, and say that it's `never` there.
 
-**The model itself is checked first.** It has a fault if some run stops time (a machine has to leave
-a state and can't, or can only go in circles), enters a state whose `while` is already false, or takes
-a variable out of its range. A fault would hide runs, so no limit is proved until the model is sound.
+## Faults in a model
 
-**A missing timeout** is a fault too, and is looked for last. A `while` can force another machine to
-hurry: a Plc that waits `while t <= 2s` for a reply, with no other way out, would hide every run in
-which the reply takes longer. So the model has a fault if, in some run, a `while` runs out, and no
-machine whose `while` runs out then has an edge of its own to take. That's an edge with no `receive`,
-whose `when` is true at that moment, or just before it for `<`. `t < 2s` runs out before `t <= 2s`.
-The rule has a limit: an edge that's ready, but doesn't free its machine, hides the mistake.
+The model itself is checked first, and is called *sound* if no run of it has any of these four faults.
+A fault would hide runs, so no limit is proved until the model is sound.
 
-**The budget** is how many zones and moves each check may keep, 2,000,000 by default. It isn't a
+- **A variable is out of its range** after a step.
+- **A machine arrives late,** in a state whose `while` is already false.
+- **Time stops,** because a machine has to leave a state and can't, or can only go in circles.
+- **A timeout is missing.** A `while` runs out, and no machine whose `while` runs out then has an edge
+  of its own to take.
+
+Only the first fault that's found is printed, with its trace. The first two kinds, the *faulty steps*,
+are looked for first, then stopped time, and then a missing timeout.
+
+A timeout matters because a `while` can force another machine to hurry. A Plc that waits
+`while t <= 2s` for a reply, with no other way out, would hide every run in which the reply takes
+longer. An edge of its own is one with no `receive`, whose `when` is true as the `while` runs out, or
+just before that for `<`. `t < 2s` runs out before `t <= 2s`. The rule has a limit: an edge that's
+ready, but doesn't free its machine, hides the mistake.
+
+## The budget
+
+The budget is how many zones and moves each check may keep, 2,000,000 by default. It isn't a
 limit on memory or time. Using it all can take a few gigabytes, and about ten with 30 clocks. The
 work grows steeply with the clocks that run independently: five free-running two-state machines take
 seconds, and six take minutes at least. A 20ms scan beside a pulsator and a one-minute timer takes a
