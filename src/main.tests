@@ -8,6 +8,13 @@ fn with_model(text: Str, scene: fn()) {
   })
 }
 
+// Runs the command on a file named "model" that has this text.
+fn run_on(text: Str, options: Str = "") -> CommandResult {
+  var outcome: CommandResult? = none
+  with_model(text, () => { outcome = run_command("model {options}") })
+  outcome else panic("the scene always runs")
+}
+
 const gate = """
   signal leave
   machine Arm \{
@@ -45,37 +52,31 @@ test "each limit is proved or given a trace" with scenarios {
 
 
     """
-  with_model(gate, () => {
-    expect run_command("model") == CommandResult { exit_code: 1, stdout }
-  })
+  expect run_on(gate) == CommandResult { exit_code: 1, stdout }
 }
 
 const robot: [u8] = embed "../examples/robot.ontime"
 
 test "the example robot keeps every limit but the last" with scenarios {
-  with_model(robot.utf8_lossy(), () => {
-    result = run_command("model")
-    expect result.exit_code == 1
-    expect result.stdout.lines().filter(line => not line.starts_with(" ")) == [
-      "the model is sound",
-      "proved: vacuum_stops",
-      "proved: no_pull_under_vacuum",
-      "proved: gate_waits_for_arm",
-      "proved: cow_is_let_out",
-      "BROKEN: vacuum_stops_sooner",
-      "",
-    ]
-    expect result.stdout.contains("There has been no response for 2s, but one was due before 2s.")
-  })
+  result = run_on(robot.utf8_lossy())
+  expect result.exit_code == 1
+  expect result.stdout.lines().filter(line => not line.starts_with(" ")) == [
+    "the model is sound",
+    "proved: vacuum_stops",
+    "proved: no_pull_under_vacuum",
+    "proved: gate_waits_for_arm",
+    "proved: cow_is_let_out",
+    "BROKEN: vacuum_stops_sooner",
+    "",
+  ]
+  expect result.stdout.contains("There has been no response for 2s, but one was due before 2s.")
 }
 
 test "one limit can be chosen" with scenarios {
-  with_model(gate, () => {
-    expect run_command("model --limit arm_is_not_under")
-      == CommandResult { stdout: "the model is sound\nproved: arm_is_not_under\n" }
-    expect run_command("model --limit arm")
-      == CommandResult { exit_code: 2, stderr: "ontime: the model has no limit 'arm'\n" }
-  })
+  expect run_on(gate, "--limit arm_is_not_under")
+    == CommandResult { stdout: "the model is sound\nproved: arm_is_not_under\n" }
+  expect run_on(gate, "--limit arm")
+    == CommandResult { exit_code: 2, stderr: "ontime: the model has no limit 'arm'\n" }
 }
 
 test "running out of budget has its own word and exit code" with scenarios {
@@ -84,10 +85,8 @@ test "running out of budget has its own word and exit code" with scenarios {
     UNDECIDED: arm_is_not_under (the budget ran out, so try a larger --budget)
 
     """
-  with_model(gate, () => {
-    expect run_command("model --limit arm_is_not_under --budget {each(0, 3)}")
-      == CommandResult { exit_code: 3, stdout }
-  })
+  expect run_on(gate, "--limit arm_is_not_under --budget {each(0, 3)}")
+    == CommandResult { exit_code: 3, stdout }
 }
 
 test "a faulty model gets a trace, and no proofs" with scenarios {
@@ -104,9 +103,7 @@ test "a faulty model gets a trace, and no proofs" with scenarios {
     UNDECIDED: arm_is_not_under (no run breaks it, but the model isn't known to be sound)
 
     """
-  with_model(forgetful, () => {
-    expect run_command("model --limit arm_is_not_under") == CommandResult { exit_code: 1, stdout }
-  })
+  expect run_on(forgetful, "--limit arm_is_not_under") == CommandResult { exit_code: 1, stdout }
 }
 
 test "a model that stops time doesn't get its deadline proved" with scenarios {
@@ -130,9 +127,7 @@ test "a model that stops time doesn't get its deadline proved" with scenarios {
     UNDECIDED: shuts (no run breaks it, but the model isn't known to be sound)
 
     """
-  with_model(text, () => {
-    expect run_command("model") == CommandResult { exit_code: 1, stdout }
-  })
+  expect run_on(text) == CommandResult { exit_code: 1, stdout }
 }
 
 test "a deadline that never runs is pointed out" with scenarios {
@@ -147,7 +142,7 @@ test "a deadline that never runs is pointed out" with scenarios {
     proved: idle (but its trigger never comes, or is always answered already)
 
     """
-  with_model(text, () => { expect run_command("model") == CommandResult { stdout } })
+  expect run_on(text) == CommandResult { stdout }
 }
 
 test "a variable that leaves its range is a fault" with scenarios {
@@ -162,9 +157,8 @@ test "a variable that leaves its range is a fault" with scenarios {
 
 
     """
-  with_model("var cups: 0..4 = 3 machine Arm \{ state a a -> a set cups = cups + 1 }", () => {
-    expect run_command("model") == CommandResult { exit_code: 1, stdout }
-  })
+  text = "var cups: 0..4 = 3 machine Arm \{ state a a -> a set cups = cups + 1 }"
+  expect run_on(text) == CommandResult { exit_code: 1, stdout }
 }
 
 test "delays finer than a microsecond are printed exactly" with scenarios {
@@ -197,9 +191,7 @@ test "delays finer than a microsecond are printed exactly" with scenarios {
 
 
     """
-  with_model(text, () => {
-    expect run_command("model") == CommandResult { exit_code: 1, stdout }
-  })
+  expect run_on(text) == CommandResult { exit_code: 1, stdout }
 }
 
 test "a fault is blamed on the right machine or variable" with scenarios {
@@ -214,7 +206,7 @@ test "a fault is blamed on the right machine or variable" with scenarios {
     machine First \{ state idle }
     machine Second \{ clock t {body} }
     """
-  with_model(text, () => { expect run_command("model").stdout.contains(finding) })
+  expect run_on(text).stdout.contains(finding)
 }
 
 test "stopped time isn't blamed on a machine that's due to move, and can" with scenarios {
@@ -222,9 +214,7 @@ test "stopped time isn't blamed on a machine that's due to move, and can" with s
     machine Poll \{ clock t state on while t <= 10ms on -> on when t == 10ms reset t }
     machine Valve \{ clock t state closing while t {each("<", "<=")} 30ms }
     """
-  with_model(text, () => {
-    expect run_command("model").stdout.contains("the 'while' of Valve.closing is running out")
-  })
+  expect run_on(text).stdout.contains("the 'while' of Valve.closing is running out")
 }
 
 test "machines that run out of time at the very same moment are all named" with scenarios {
@@ -234,9 +224,7 @@ test "machines that run out of time at the very same moment are all named" with 
     machine Later \{ clock t state a while t <= 1us }
     machine Second \{ clock t state a while t < 1us }
     """
-  with_model(text, () => {
-    expect run_command("model").stdout.contains("'while' of First.a and of Second.a is running out")
-  })
+  expect run_on(text).stdout.contains("'while' of First.a and of Second.a is running out")
 }
 
 test "a trace to stopped time goes on to the state that can't be left" with scenarios {
@@ -256,9 +244,7 @@ test "a trace to stopped time goes on to the state that can't be left" with scen
 
 
     """
-  with_model(text, () => {
-    expect run_command("model") == CommandResult { exit_code: 1, stdout }
-  })
+  expect run_on(text) == CommandResult { exit_code: 1, stdout }
 }
 
 // The Plc waits for the valve's reply, and has no other way out.
@@ -300,15 +286,12 @@ test "a forgotten timeout is a fault, and earns no proof" with scenarios {
     UNDECIDED: answers (no run breaks it, but the model isn't known to be sound)
 
     """
-  with_model(request("<= 2s", "<= 10s", "within 2s"), () => {
-    expect run_command("model") == CommandResult { exit_code: 1, stdout }
-  })
+  expect run_on(request("<= 2s", "<= 10s", "within 2s")) == CommandResult { exit_code: 1, stdout }
 }
 
 test "no timeout is needed if the machine that answers runs out at the same moment" with scenarios {
-  with_model(request("<= 2s", "<= 2s", "within 2s"), () => {
-    expect run_command("model") == CommandResult { stdout: "the model is sound\nproved: answers\n" }
-  })
+  expect run_on(request("<= 2s", "<= 2s", "within 2s"))
+    == CommandResult { stdout: "the model is sound\nproved: answers\n" }
 }
 
 test "a strict 'while' runs out before an inclusive one, and so needs a timeout" with scenarios {
@@ -326,9 +309,8 @@ test "a strict 'while' runs out before an inclusive one, and so needs a timeout"
       worst: undecided
 
     """
-  with_model(request("< 2s", "<= 2s", "before 2s"), () => {
-    expect run_command("model --worst") == CommandResult { exit_code: 1, stdout }
-  })
+  expect run_on(request("< 2s", "<= 2s", "before 2s"), "--worst")
+    == CommandResult { exit_code: 1, stdout }
 }
 
 test "an edge that waits for another machine's state is no timeout" with scenarios {
@@ -358,9 +340,7 @@ test "an edge that waits for another machine's state is no timeout" with scenari
     UNDECIDED: short_milking (no run breaks it, but the model isn't known to be sound)
 
     """
-  with_model(text, () => {
-    expect run_command("model") == CommandResult { exit_code: 1, stdout }
-  })
+  expect run_on(text) == CommandResult { exit_code: 1, stdout }
 }
 
 // Boss may free the others at any time, but never has to.
@@ -375,9 +355,7 @@ fn bossed(bodies: [Str]) -> Text {
 
 test "machines that run out together with no timeout are all named" with scenarios {
   text = bossed(["state a while t < 2s", "state a while t <= 2s a -> b", "state a while t < 2s"])
-  with_model(text, () => {
-    expect run_command("model").stdout.contains("The 'while' of M0.a and of M2.a {timeout_hint}")
-  })
+  expect run_on(text).stdout.contains("The 'while' of M0.a and of M2.a {timeout_hint}")
 }
 
 test "a timeout has to be ready at the last moment, and the trace ends where it isn't"
@@ -390,10 +368,9 @@ test "a timeout has to be ready at the last moment, and the trace ends where it 
     ("< 2s", "t < 1999999us", "1.999999s"),
     ("< 2s", "t <= 1999999us", "1.9999991s"),
   )
-  with_model(bossed(["state a while t {stay} a -> b when {guard}"]), () => {
-    stdout = run_command("model").stdout
-    expect stdout.contains(timeout_hint) and stdout.contains("Clocks: M0.t = {end}\n")
-  })
+  text = bossed(["state a while t {stay} a -> b when {guard}"])
+  stdout = run_on(text).stdout
+  expect stdout.contains(timeout_hint) and stdout.contains("Clocks: M0.t = {end}\n")
 }
 
 test "an edge that's ready counts as a timeout, even if it doesn't free its machine"
@@ -404,9 +381,7 @@ test "an edge that's ready counts as a timeout, even if it doesn't free its mach
     "state a while t < 2s a -> b when t > 1999999us",
     "state a while t <= 2s a -> a",
   )
-  with_model(bossed([body]), () => {
-    expect run_command("model") == CommandResult { stdout: "the model is sound\n" }
-  })
+  expect run_on(bossed([body])) == CommandResult { stdout: "the model is sound\n" }
 }
 
 test "any other fault is reported before a missing timeout, even if it comes later" with scenarios {
@@ -414,9 +389,8 @@ test "any other fault is reported before a missing timeout, even if it comes lat
     ("state a while t <= 1h", "Time stops here: the 'while' of Late.a"),
     ("state a state b while t <= 1h a -> b", "The 'while' of Late.b is already false."),
   )
-  with_model("{bossed(["state a while t <= 2s"])} machine Late \{ clock t {other} }", () => {
-    expect run_command("model").stdout.contains(finding)
-  })
+  text = "{bossed(["state a while t <= 2s"])} machine Late \{ clock t {other} }"
+  expect run_on(text).stdout.contains(finding)
 }
 
 test "a counterexample is printed for a faulty model too, but takes no faulty step" with scenarios {
@@ -437,11 +411,9 @@ test "a counterexample is printed for a faulty model too, but takes no faulty st
     UNDECIDED: by_a_fault (no run breaks it, but the model isn't known to be sound)
 
     """
-  with_model(text, () => {
-    result = run_command("model")
-    expect result.exit_code == 1 and result.stdout.starts_with("FAULT in the model")
-    expect result.stdout.ends_with(ending)
-  })
+  result = run_on(text)
+  expect result.exit_code == 1 and result.stdout.starts_with("FAULT in the model")
+  expect result.stdout.ends_with(ending)
 }
 
 // The vacuum takes up to 1.2s to filter, and then vents for as long as `venting` lets it.
@@ -501,9 +473,7 @@ test "a worst time that's reached comes with its run, under a proved limit too" 
 
 
     """
-  with_model(text, () => {
-    expect run_command("model --worst") == CommandResult { exit_code: 1, stdout }
-  })
+  expect run_on(text, "--worst") == CommandResult { exit_code: 1, stdout }
 }
 
 test "a worst time that's never reached is 'just under', and its run ends 1ms short"
@@ -538,9 +508,7 @@ test "a worst time that's never reached is 'just under', and its run ends 1ms sh
 
 
     """
-  with_model(text, () => {
-    expect run_command("model --worst") == CommandResult { exit_code: 1, stdout }
-  })
+  expect run_on(text, "--worst") == CommandResult { exit_code: 1, stdout }
 }
 
 test "a run that ends short of the worst time still breaks a broken limit" with scenarios {
@@ -560,9 +528,7 @@ test "a run that ends short of the worst time still breaks a broken limit" with 
 
 
     """
-  with_model(text, () => {
-    expect run_command("model --worst") == CommandResult { exit_code: 1, stdout }
-  })
+  expect run_on(text, "--worst") == CommandResult { exit_code: 1, stdout }
 }
 
 test "a second trigger doesn't restart the wait that's measured" with scenarios {
@@ -596,9 +562,7 @@ test "a second trigger doesn't restart the wait that's measured" with scenarios 
 
 
     """
-  with_model(text, () => {
-    expect run_command("model --worst") == CommandResult { exit_code: 1, stdout }
-  })
+  expect run_on(text, "--worst") == CommandResult { exit_code: 1, stdout }
 }
 
 test "a response that may never come is over 1000h, though a scan goes on" with scenarios {
@@ -638,9 +602,7 @@ test "a response that may never come is over 1000h, though a scan goes on" with 
 
 
     """
-  with_model(text, () => {
-    expect run_command("model --worst") == CommandResult { exit_code: 1, stdout }
-  })
+  expect run_on(text, "--worst") == CommandResult { exit_code: 1, stdout }
 }
 
 test "only a chosen limit is measured, and an idle one has no wait" with scenarios {
@@ -654,9 +616,7 @@ test "only a chosen limit is measured, and an idle one has no wait" with scenari
       worst: no wait
 
     """
-  with_model(text, () => {
-    expect run_command("model --worst --limit is_dry") == CommandResult { stdout }
-  })
+  expect run_on(text, "--worst --limit is_dry") == CommandResult { stdout }
 }
 
 test "a faulty model has no worst times, and a broken limit keeps its trace" with scenarios {
@@ -695,9 +655,7 @@ test "a faulty model has no worst times, and a broken limit keeps its trace" wit
 
 
     """
-  with_model(text, () => {
-    expect run_command("model --worst") == CommandResult { exit_code: 1, stdout }
-  })
+  expect run_on(text, "--worst") == CommandResult { exit_code: 1, stdout }
 }
 
 test "an undecided limit has no worst time" with scenarios {
@@ -708,9 +666,7 @@ test "an undecided limit has no worst time" with scenarios {
       worst: undecided
 
     """
-  with_model(text, () => {
-    expect run_command("model --worst --budget 0") == CommandResult { exit_code: 3, stdout }
-  })
+  expect run_on(text, "--worst --budget 0") == CommandResult { exit_code: 3, stdout }
 }
 
 test "a wait that's always answered at once has a worst time of 0s" with scenarios {
@@ -730,13 +686,11 @@ test "a wait that's always answered at once has a worst time of 0s" with scenari
 
 
     """
-  with_model(text, () => {
-    expect run_command("model --worst") == CommandResult { stdout }
-  })
+  expect run_on(text, "--worst") == CommandResult { stdout }
 }
 
 test "--worst leaves 'never' limits alone" with scenarios {
-  with_model(gate, () => { expect run_command("model --worst") == run_command("model") })
+  expect run_on(gate, "--worst") == run_on(gate)
 }
 
 test "an undecided worst time turns only exit code 0 into 3" {
@@ -770,9 +724,7 @@ test "a long scan is folded into one row" with scenarios {
 
 
     """
-  with_model(text, () => {
-    expect run_command("model") == CommandResult { exit_code: 1, stdout }
-  })
+  expect run_on(text) == CommandResult { exit_code: 1, stdout }
 }
 
 test "a step is folded from its third repeat on, and the columns fit what's printed"
@@ -817,9 +769,7 @@ test "a step is folded from its third repeat on, and the columns fit what's prin
 
 
     """
-  with_model(text, () => {
-    expect run_command("model") == CommandResult { exit_code: 1, stdout }
-  })
+  expect run_on(text) == CommandResult { exit_code: 1, stdout }
 }
 
 test "a scan that's heard is folded apart from one that isn't, and its receiver is printed once"
@@ -853,9 +803,7 @@ test "a scan that's heard is folded apart from one that isn't, and its receiver 
 
 
     """
-  with_model(text, () => {
-    expect run_command("model") == CommandResult { exit_code: 1, stdout }
-  })
+  expect run_on(text) == CommandResult { exit_code: 1, stdout }
 }
 
 test "a faulty step is folded like any other" with scenarios {
@@ -878,9 +826,7 @@ test "a faulty step is folded like any other" with scenarios {
 
 
     """
-  with_model(text, () => {
-    expect run_command("model") == CommandResult { exit_code: 1, stdout }
-  })
+  expect run_on(text) == CommandResult { exit_code: 1, stdout }
 }
 
 test "the trace of a worst run is folded too" with scenarios {
@@ -913,9 +859,7 @@ test "the trace of a worst run is folded too" with scenarios {
 
 
     """
-  with_model(text, () => {
-    expect run_command("model --worst") == CommandResult { stdout }
-  })
+  expect run_on(text, "--worst") == CommandResult { stdout }
 }
 
 test "a cycle of several steps isn't folded" with scenarios {
@@ -947,9 +891,7 @@ test "a cycle of several steps isn't folded" with scenarios {
 
 
     """
-  with_model(text, () => {
-    expect run_command("model") == CommandResult { exit_code: 1, stdout }
-  })
+  expect run_on(text) == CommandResult { exit_code: 1, stdout }
 }
 
 test "two edges between the same states are folded apart" with scenarios {
@@ -974,9 +916,7 @@ test "two edges between the same states are folded apart" with scenarios {
 
 
     """
-  with_model(text, () => {
-    expect run_command("model") == CommandResult { exit_code: 1, stdout }
-  })
+  expect run_on(text) == CommandResult { exit_code: 1, stdout }
 }
 
 test "a fold ends where the delay changes, so that every delay is still exact" with scenarios {
@@ -1004,9 +944,7 @@ test "a fold ends where the delay changes, so that every delay is still exact" w
 
 
     """
-  with_model(text, () => {
-    expect run_command("model") == CommandResult { exit_code: 1, stdout }
-  })
+  expect run_on(text) == CommandResult { exit_code: 1, stdout }
 }
 
 test "a first step with a longer delay is left out of the fold that follows" with scenarios {
@@ -1032,9 +970,7 @@ test "a first step with a longer delay is left out of the fold that follows" wit
 
 
     """
-  with_model(text, () => {
-    expect run_command("model") == CommandResult { exit_code: 1, stdout }
-  })
+  expect run_on(text) == CommandResult { exit_code: 1, stdout }
 }
 
 test "steps that print alike are folded apart if a receiver takes another edge" with scenarios {
@@ -1059,9 +995,7 @@ test "steps that print alike are folded apart if a receiver takes another edge" 
 
 
     """
-  with_model(text, () => {
-    expect run_command("model") == CommandResult { exit_code: 1, stdout }
-  })
+  expect run_on(text) == CommandResult { exit_code: 1, stdout }
 }
 
 test "a trace to stopped time is folded, but not with the wait at its end" with scenarios {
@@ -1080,16 +1014,13 @@ test "a trace to stopped time is folded, but not with the wait at its end" with 
 
 
     """
-  with_model(text, () => {
-    expect run_command("model") == CommandResult { exit_code: 1, stdout }
-  })
+  expect run_on(text) == CommandResult { exit_code: 1, stdout }
 }
 
 test "a limit after a comment isn't lost in a file whose lines end in CR" with scenarios {
-  with_model("machine M \{ state a }\r# This is broken.\rlimit l: never M.a\r", () => {
-    stderr = "ontime: model:1:40: a comment has to end in LF or CR LF, and not in this line break\n"
-    expect run_command("model") == CommandResult { exit_code: 2, stderr }
-  })
+  text = "machine M \{ state a }\r# This is broken.\rlimit l: never M.a\r"
+  stderr = "ontime: model:1:40: a comment has to end in LF or CR LF, and not in this line break\n"
+  expect run_on(text) == CommandResult { exit_code: 2, stderr }
 }
 
 test "a model that receives a signal that nothing sends is refused" with scenarios {
@@ -1111,16 +1042,13 @@ test "a model that receives a signal that nothing sends is refused" with scenari
     limit no_pull_under_vacuum: never Arm.retracting and Vacuum.on
     """
   stderr = "ontime: model:13:21: no edge sends 'attached'. Is a 'send' missing?\n"
-  with_model(text, () => {
-    expect run_command("model") == CommandResult { exit_code: 2, stderr }
-  })
+  expect run_on(text) == CommandResult { exit_code: 2, stderr }
 }
 
 test "the example robot is refused without its 'send attached'" with scenarios {
   stderr = "ontime: model:18:30: no edge sends 'attached'. Is a 'send' missing?\n"
-  with_model(robot.utf8_lossy().replace(" send attached", ""), () => {
-    expect run_command("model") == CommandResult { exit_code: 2, stderr }
-  })
+  text = robot.utf8_lossy().replace(" send attached", "")
+  expect run_on(text) == CommandResult { exit_code: 2, stderr }
 }
 
 test "a trigger that nothing sends is refused, though its limit isn't chosen" with scenarios {
@@ -1131,9 +1059,7 @@ test "a trigger that nothing sends is refused, though its limit isn't chosen" wi
     limit other: after go expect M.b within 1s
     """
   stderr = "ontime: model:4:20: no edge sends 'go'. Is a 'send' missing?\n"
-  with_model(text, () => {
-    expect run_command("model --limit chosen") == CommandResult { exit_code: 2, stderr }
-  })
+  expect run_on(text, "--limit chosen") == CommandResult { exit_code: 2, stderr }
 }
 
 test "a bad model or command line exits with 2" with scenarios {
