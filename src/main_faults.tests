@@ -136,3 +136,41 @@ test "a counterexample is printed for a faulty model too, but takes no faulty st
   expect result.exit_code == 1 and result.stdout.starts_with("FAULT in the model")
   expect result.stdout.ends_with(ending)
 }
+
+test "two machines that one signal leaves stuck are both named" {
+  text = """
+    signal flow_ends
+    machine Meter \{
+      clock t
+      state flowing while t <= 1s
+      state dry
+      flowing -> dry when t >= 1s send flow_ends
+    }
+    machine Left \{
+      clock t
+      state open
+      state closing while t <= 500ms
+      open -> closing receive flow_ends reset t
+    }
+    machine Right \{
+      clock t
+      state open
+      state closing while t <= 500ms
+      open -> closing receive flow_ends reset t
+    }
+    """
+  stdout = """
+    FAULT in the model
+      delay  time  step
+      +1s    1s    Meter: flowing -> dry, sends flow_ends (line 6)
+                     Left: open -> closing, receives flow_ends (line 12)
+                     Right: open -> closing, receives flow_ends (line 18)
+      +0.5s  1.5s  (time passes)
+      Time stops here: the 'while' of Left.closing and of Right.closing is running out, and no steps let time go on.
+      States: Meter.dry, Left.closing, Right.closing
+      Clocks: Meter.t = 1.5s, Left.t = 0.5s, Right.t = 0.5s
+
+
+    """
+  expect run_on(text) == CommandResult { exit_code: 1, stdout }
+}

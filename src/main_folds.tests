@@ -319,3 +319,55 @@ test "a trace to stopped time is folded, but not with the wait at its end" {
     """
   expect run_on(text) == CommandResult { exit_code: 1, stdout }
 }
+
+test "the scans of a table are folded until one of its rows is taken" {
+  text = """
+    signal flow, scan
+    machine Meter \{
+      clock t
+      state flowing while t <= 25.5s
+      state dry
+      flowing -> dry when t == 25.5s send flow
+    }
+    machine Plc \{
+      clock t
+      state run while t <= 1s
+      run -> run when t == 1s send scan reset t
+    }
+    machine Vacuum \{
+      clock total, quiet
+      state on
+      state off
+      on -> on receive flow reset quiet
+      on -> off receive scan when total >= 0s and total < 10s and quiet >= 40s
+      on -> off receive scan when total >= 10s and total < 20s and quiet >= 36s
+      on -> off receive scan when total >= 20s and total < 30s and quiet >= 32s
+      on -> off receive scan when total >= 30s and total < 40s and quiet >= 28s
+      on -> off receive scan when total >= 40s and total < 50s and quiet >= 24s
+      on -> off receive scan when total >= 50s and total < 60s and quiet >= 20s
+      on -> off receive scan when total >= 60s and total < 70s and quiet >= 16s
+      on -> off receive scan when total >= 70s and total < 80s and quiet >= 12s
+    }
+    limit not_early: never Vacuum.off and Vacuum.total < 50s
+    limit stays_on: never Vacuum.off
+    """
+  stdout = """
+    the model is sound
+    proved: not_early
+    BROKEN: stays_on
+      delay  time   step
+      +1s    25s    Plc: run -> run, sends scan (line 11), 25 times
+      +0.5s  25.5s  Meter: flowing -> dry, sends flow (line 6)
+                      Vacuum: on -> on, receives flow (line 17)
+      +0.5s  26s    Plc: run -> run, sends scan (line 11)
+      +1s    49s    Plc: run -> run, sends scan (line 11), 23 times
+      +1s    50s    Plc: run -> run, sends scan (line 11)
+                      Vacuum: on -> off, receives scan (line 23)
+      The forbidden condition now holds.
+      States: Meter.dry, Plc.run, Vacuum.off
+      Clocks: Meter.t = 50s, Plc.t = 0s, Vacuum.total = 50s, Vacuum.quiet = 24.5s
+
+
+    """
+  expect run_on(text) == CommandResult { exit_code: 1, stdout }
+}

@@ -82,3 +82,19 @@ test "a damaged model is refused or checked, without a panic" (position: u16, ne
     _ = report.verdict_text(damaged, limit.name, verdict)
   }
 }
+
+test "of two signals that nothing sends, the one that's waited for first is reported" {
+  text = """
+    signal attached, flow_ends
+    limit stops: after flow_ends expect Vacuum.off within 2s
+    limit stays_off: never Vacuum.on
+    machine Vacuum \{
+      state off
+      state on
+      off -> on receive attached
+      on -> off receive flow_ends
+    }
+    """
+  stderr = "ontime: model:2:20: no edge sends 'flow_ends'. Is a 'send' missing?\n"
+  expect run_on(text, "--limit stays_off") == CommandResult { exit_code: 2, stderr }
+}

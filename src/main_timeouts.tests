@@ -147,3 +147,39 @@ test "any other fault is reported before a missing timeout, even if it comes lat
   text = "{bossed(["state a while t <= 2s"])} machine Late \{ clock t {other} }"
   expect run_on(text).stdout.contains(finding)
 }
+
+test "a machine with no timeout is named with one whose timeout comes too late" {
+  text = """
+    signal reply
+    machine Gate \{
+      clock t
+      state waiting while t < 2s
+      state done
+      waiting -> done receive reply
+    }
+    machine Valve \{
+      clock t
+      state busy while t <= 2s
+      state idle
+      busy -> idle when t >= 1s send reply
+    }
+    machine Arm \{
+      clock t
+      state waiting while t < 2s
+      state done
+      waiting -> done receive reply
+      waiting -> done when t >= 2s
+    }
+    """
+  stdout = """
+    FAULT in the model
+      delay       time       step
+      +1.999999s  1.999999s  (time passes)
+      The 'while' of Gate.waiting and of Arm.waiting is running out, and only another machine can let time go on. Is a timeout missing?
+      States: Gate.waiting, Valve.busy, Arm.waiting
+      Clocks: Gate.t = 1.999999s, Valve.t = 1.999999s, Arm.t = 1.999999s
+
+
+    """
+  expect run_on(text) == CommandResult { exit_code: 1, stdout }
+}

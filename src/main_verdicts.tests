@@ -101,3 +101,104 @@ test "delays finer than a microsecond are printed exactly" {
     """
   expect run_on(text) == CommandResult { exit_code: 1, stdout }
 }
+
+test "several limits can be chosen, and they're printed in the model's order" {
+  text = """
+    signal leave
+    machine Arm \{
+      clock t
+      state under while t <= 4s
+      state parked
+      under -> parked when t >= 1s send leave
+    }
+    machine Gate \{
+      clock t
+      state shut
+      state opening while t <= 3s
+      state open
+      shut -> opening receive leave
+      opening -> open
+    }
+    limit arm_is_clear: never Gate.open and Arm.under
+    limit stays_shut: never Gate.open
+    limit opens: after leave expect Gate.open within 3s
+    """
+  stdout = """
+    FAULT in the model
+      delay    time    step
+      +3.001s  3.001s  Arm: under -> parked, sends leave (line 6)
+                         Gate: shut -> opening, receives leave (line 13)
+      The 'while' of Gate.opening is already false. Is a reset missing?
+      States: Arm.parked, Gate.opening
+      Clocks: Arm.t = 3.001s, Gate.t = 3.001s
+
+    UNDECIDED: arm_is_clear (no run breaks it, but the model isn't known to be sound)
+    UNDECIDED: opens (no run breaks it, but the model isn't known to be sound)
+
+    """
+  expect run_on(text, "--limit opens --limit arm_is_clear")
+    == CommandResult { exit_code: 1, stdout }
+}
+
+test "a step is taken between two strict bounds that are a microsecond apart" {
+  text = """
+    machine Probe \{
+      clock t
+      state low
+      state high
+      low -> high when t > 1s and t < 1.000001s
+    }
+    limit stays_low: never Probe.high
+    """
+  stdout = """
+    the model is sound
+    BROKEN: stays_low
+      delay        time        step
+      +1.0000001s  1.0000001s  Probe: low -> high (line 5)
+      The forbidden condition now holds.
+      States: Probe.high
+      Clocks: Probe.t = 1.0000001s
+
+
+    """
+  expect run_on(text) == CommandResult { exit_code: 1, stdout }
+}
+
+test "the sender's updates come first, and then the receivers' in the order of their machines" {
+  text = """
+    signal dose
+    var ml: 0..20 = 1
+    machine Doubler \{
+      state ready
+      state done
+      ready -> done receive dose when ml == 1 set ml = ml + ml
+    }
+    machine Pump \{
+      state ready
+      state done
+      ready -> done send dose set ml = ml + 2
+    }
+    machine Trimmer \{
+      state ready
+      state done
+      ready -> done receive dose when ml == 1 set ml = ml - 1
+    }
+    limit exact: never Pump.done and ml != 5
+    limit idle: never Pump.done
+    """
+  stdout = """
+    the model is sound
+    proved: exact
+    BROKEN: idle
+      delay  time  step
+      +0s    0s    Pump: ready -> done, sends dose (line 11)
+                     Doubler: ready -> done, receives dose (line 6)
+                     Trimmer: ready -> done, receives dose (line 16)
+      The forbidden condition now holds.
+      States: Doubler.done, Pump.done, Trimmer.done
+      Variables: ml = 5
+
+
+    """
+  expect run_on(text) == CommandResult { exit_code: 1, stdout }
+}

@@ -277,3 +277,33 @@ test "a wait that's always answered at once has a worst time of 0s" {
 }
 
 test "--worst leaves 'never' limits alone" { expect run_on(gate, "--worst") == run_on(gate) }
+
+test "a response that retries can put off for ever is over 1000h" {
+  text = """
+    signal seek, attached
+    machine Arm \{
+      clock t
+      state parked
+      state seeking while t <= 8s
+      state holding
+      parked -> seeking send seek reset t
+      seeking -> seeking when t >= 3s reset t
+      seeking -> holding send attached
+    }
+    limit attaches: after seek expect attached within 5s
+    """
+  stdout = """
+    the model is sound
+    BROKEN: attaches
+      worst: over 1000h
+      delay    time    step
+      +0s      0s      Arm: parked -> seeking, sends seek (line 7)
+      +5.001s  5.001s  (time passes)
+      There has been no response for 5.001s, but one was due within 5s.
+      States: Arm.seeking
+      Clocks: Arm.t = 5.001s
+
+
+    """
+  expect run_on(text, "--worst") == CommandResult { exit_code: 1, stdout }
+}
