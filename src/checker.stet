@@ -3,10 +3,10 @@ import ./budget { Budget, OutOfBudget }
 import ./model { Goal, Model, Rule }
 import ./network { Network }
 import ./progress
-import ./replay { Run, TimedStep, Trace }
+import ./replay { Run, Standstill, TimedStep, Trace }
 import ./runs
 import ./schedule { Leg }
-import ./search { Place, Stage }
+import ./search { Stage }
 import ./timeouts
 
 pub type Verdict =
@@ -52,43 +52,55 @@ fn check(model: Model, goal: Goal, budget_size: Size) -> Verdict {
   claim if result is :proved(_) { search.explore returned :exhausted(_) }
 
   network = Network(model, goal)
-  var budget = Budget(budget_size)
-  decide(network, edit budget) catch OutOfBudget {} { :out_of_budget }
+  {
+    match goal {
+      :soundness => decide_soundness(network, budget_size)
+      :limit(_) => decide_limit(network, budget_size)
+    }
+  } catch OutOfBudget {} {
+    :out_of_budget
+  }
 }
 
-fn decide(network: Network, edit budget: Budget) -> Verdict {
+// Looks for a faulty step, then for stopped time, and then for a missing timeout.
+fn decide_soundness(network: Network, budget_size: Size) -> Verdict {
   claim if succeeds { Budget.spend never failed }
 
-  // Looking for timeouts keeps no zones, and lists only cases that the search does. So on a copy of
-  // the budget, it can't leave a model undecided.
-  var spare = copy budget
+  var budget = Budget(budget_size)
   places = match search.explore(network, edit budget) {
     :found(path) => return :broken(trace_of(network, path))
     :exhausted(all) => all
   }
 
-  match network.goal {
-    :soundness => {
-      path = progress.find_stop(places, network.stopwatch(), edit budget)
-        else return check_timeouts(network, places, edit spare)
-      :broken(trace_of(network, path))
+  if progress.find_stop(places, network.stopwatch(), edit budget) is some(path) {
+    return :broken(trace_of(network, path, :time_stops))
+  }
+
+  // Looking for timeouts keeps no zones, and lists only cases that the search did. So on a budget
+  // of its own, it can't leave a model undecided.
+  var timeout_budget = Budget(budget_size)
+  if timeouts.find_missing(network, places, edit timeout_budget) is some(path) {
+    return :broken(trace_of(network, path, :missing_timeout))
+  }
+
+  :proved(false)
+}
+
+fn decide_limit(network: Network, budget_size: Size) -> Verdict {
+  claim if succeeds { Budget.spend never failed }
+
+  var budget = Budget(budget_size)
+  match search.explore(network, edit budget) {
+    :found(path) => :broken(trace_of(network, path))
+    :exhausted(places) => {
+      is_idle = network.goal is :limit(:deadline(_)) and not places.any(place => place.has_wait())
+      :proved(is_idle)
     }
-    :limit(:forbid(_)) => :proved(false)
-    :limit(:deadline(_)) => :proved(not places.any(place => place.has_wait()))
   }
 }
 
-fn check_timeouts(network: Network, places: [Place], edit budget: Budget) -> Verdict {
-  proved require search.is_exhausted(network, places)
-
-  path = timeouts.find_missing(network, places, edit budget) else return :proved(false)
-  trace = replay.confirm_missing_timeout(network.model, trace_of(network, path))
-    else panic("a missing timeout didn't survive its replay")
-  :broken(trace)
-}
-
 // Widening only adds points that behave like real ones, so every path that's found has delays.
-pub fn trace_of(network: Network, path: [Stage]) -> Trace {
+pub fn trace_of(network: Network, path: [Stage], standstill: Standstill? = none) -> Trace {
   claim result.is_true(network.model, network.goal)
 
   legs = path.map(stage => {
@@ -100,7 +112,8 @@ pub fn trace_of(network: Network, path: [Stage]) -> Trace {
     TimedStep { delay: timing.delays[at], actions: path[at].move.actions }
   })
 
-  replay.confirm(network.model, network.goal, Run { places: timing.places, steps }) catch flaw {
+  run = Run { places: timing.places, steps }
+  replay.confirm(network.model, network.goal, run, standstill) catch flaw {
     panic("a counterexample didn't survive its replay: {flaw}")
   }
 }

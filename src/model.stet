@@ -64,8 +64,8 @@ pub data Deadline { trigger: Event, response: Event, time: Ticks, is_strict: Boo
 // and as a response, whenever it holds. A signal only answers the triggers of earlier steps.
 pub type Event = signal(Size) | condition(Condition)
 
-// What a check sets out to show. A model is sound if no run of it stops time, takes a variable out
-// of its range, or enters a state that the machine should already have left.
+// What a check sets out to show. A model is sound if no run of it takes a variable out of its
+// range, enters a state that the machine should already have left, stops time or lacks a timeout.
 pub type Goal = soundness | limit(Rule)
 
 // One machine's part in a step. A step is an edge that receives nothing, followed by the edges

@@ -24,6 +24,10 @@ pub type Finding =
   | time_stops(machines: List<Size>)
   | missing_timeout(machines: List<Size>)
 
+// Why a run ends where the machines can't wait for another tick. A replay can't tell these apart,
+// since a machine that stops time may lack a timeout too, so the search that found the run says.
+pub type Standstill = time_stops | missing_timeout
+
 pub type Flaw = bad_delay | bad_step | nothing_wrong
 
 type Player {
@@ -75,7 +79,8 @@ pub spec fn Trace.is_true(self, model: Model, goal: Goal) -> Bool {
   }
 }
 
-pub fn confirm(model: Model, goal: Goal, take run: Run) -> Trace {
+// The run has to break the goal, or else end in the standstill that's given.
+pub fn confirm(model: Model, goal: Goal, take run: Run, standstill: Standstill? = none) -> Trace {
   proved require meaning.is_well_formed(model), meaning.suits(goal, model)
   claim if succeeds { result.run == old run and result.is_true(model, goal) }
   claim if runs.breaks(model, goal, exact(old run)) { succeeds }
@@ -92,46 +97,8 @@ pub fn confirm(model: Model, goal: Goal, take run: Run) -> Trace {
   }
 
   prove player.has_played(goal, steps)
-  finding = player.finding(goal) else fail Flaw.nothing_wrong
+  finding = player.finding(goal, standstill) else fail Flaw.nothing_wrong
   Trace { run, end: player.now, finding }
-}
-
-// Takes a trace to a standstill, and confirms that no machine that's running out has a timeout.
-pub fn confirm_missing_timeout(model: Model, take trace: Trace) -> Trace? {
-  require trace.end.states.size == model.machines.size
-  claim if result is some(confirmed) and (old trace).is_true(model, :soundness) {
-    confirmed.is_true(model, :soundness)
-  }
-
-  :time_stops(machines) = trace.finding else return none
-  player = Player { model, scale: 10.pow(trace.run.places), now: trace.end }
-  (time_left, is_inclusive) = try player.end_of_stay(machines[0])
-  if not player.lacks_timeout_after(2 * time_left - Int(not is_inclusive)) { return none }
-  Trace { ..trace, finding: :missing_timeout(machines) }
-}
-
-fn Player.lacks_timeout_after(self, halves: i128) -> Bool {
-  claim if result { @instant().lacks_timeout(@model) }
-
-  last = @after_halves(halves)
-  next = @after_halves(halves + 1)
-  if halves < 0 or last.overstayer() is not none or next.overstayer() is none { return false }
-  for index, machine in @model.machines {
-    if machine.states[@now.states[index]].stay.all(test => next.passes(test)) { continue }
-    if machine.edges.any(edge => edge.receives is none and last.is_enabled(index, edge)) {
-      return false
-    }
-  }
-
-  proof meaning.shows_lack(@instant(), @model, meaning.Wait { halves })
-  true
-}
-
-fn Player.after_halves(self, halves: i128) -> Player {
-  claim identical(result.model, @model), result.instant() == @instant().after_halves(halves)
-
-  clocks = @now.clocks.map(clock => 2 * clock + halves)
-  Player { model: @model, scale: 2 * @scale, now: Snapshot { ..@now, clocks } }
 }
 
 fn Player.play(edit self, goal: Goal, step: TimedStep, steps: ProofOnly<List<Step>>) {
@@ -155,8 +122,8 @@ fn Player.play(edit self, goal: Goal, step: TimedStep, steps: ProofOnly<List<Ste
   @watch(goal, sent: @model.edge(first).sends)
 }
 
-fn Player.finding(self, goal: Goal) -> Finding? {
-  :limit(rule) = goal else return (@fault() else @standstill())
+fn Player.finding(self, goal: Goal, standstill: Standstill?) -> Finding? {
+  :limit(rule) = goal else return (@fault() else @standstill_finding(try standstill))
   if @fault() is not none { fail Flaw.bad_step }
   match rule {
     :forbid(condition) => if @holds(condition) { :forbidden } else { none }
@@ -194,15 +161,28 @@ fn Player.watch(edit self, goal: Goal, sent: Size?) {
   if deadline.response is :condition(condition) and @holds(condition) { @unanswered.clear() }
 }
 
-// A machine that can't wait for another tick. It takes a search to show that no steps would free
-// it, so a replay confirms only this much of a claim that time stops.
-fn Player.standstill(self) -> Finding? {
-  claim (result is none) == runs.later(@instant(), @scale).may_stay(@model)
-  claim result is none | some(:time_stops(_))
+// Confirms that the machines can't wait for another tick, and names those that run out first. It
+// takes a search to show that no steps would free them, so that's all it confirms of stopped time.
+fn Player.standstill_finding(self, standstill: Standstill) -> Finding? {
+  spec may_wait = runs.later(@instant(), @scale).may_stay(@model)
+  claim match standstill {
+    :time_stops => (result is none) == may_wait and result is none | some(:time_stops(_))
+    :missing_timeout => result is none
+      or (result is some(:missing_timeout(_)) and not may_wait and @instant().lacks_timeout(@model))
+  }
 
   var later = copy self
   for edit clock in later.now.clocks { clock += @scale }
-  if later.overstayer() is none { none } else { :time_stops(@first_to_run_out()) }
+  if later.overstayer() is none { return none }
+  machines = @first_to_run_out()
+  match standstill {
+    :time_stops => :time_stops(machines)
+    :missing_timeout => {
+      (time_left, is_inclusive) = try @end_of_stay(machines[0])
+      halves_left = 2 * time_left - Int(not is_inclusive)
+      if @lacks_timeout_after(halves_left) { :missing_timeout(machines) } else { none }
+    }
+  }
 }
 
 // The machines whose `while` will be the first to turn false.
@@ -217,6 +197,30 @@ fn Player.end_of_stay(self, machine: Size) -> (i128, Bool)? {
   @model.machines[machine].states[@now.states[machine]].stay
     .map(test => (@scale * test.time - @now.clocks[test.clock], test.relation is :at_most))
     .min()
+}
+
+fn Player.lacks_timeout_after(self, halves: i128) -> Bool {
+  claim if result { @instant().lacks_timeout(@model) }
+
+  last = @after_halves(halves)
+  next = @after_halves(halves + 1)
+  if halves < 0 or last.overstayer() is not none or next.overstayer() is none { return false }
+  for index, machine in @model.machines {
+    if machine.states[@now.states[index]].stay.all(test => next.passes(test)) { continue }
+    if machine.edges.any(edge => edge.receives is none and last.is_enabled(index, edge)) {
+      return false
+    }
+  }
+
+  proof meaning.shows_lack(@instant(), @model, meaning.Wait { halves })
+  true
+}
+
+fn Player.after_halves(self, halves: i128) -> Player {
+  claim identical(result.model, @model), result.instant() == @instant().after_halves(halves)
+
+  clocks = @now.clocks.map(clock => 2 * clock + halves)
+  Player { model: @model, scale: 2 * @scale, now: Snapshot { ..@now, clocks } }
 }
 
 // What's wrong with the model, if the last step showed anything.

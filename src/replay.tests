@@ -52,3 +52,22 @@ test "a signal is heard once by whoever is ready, and only if it's sent" {
   expect play(30, [hears], 5) fails Flaw.bad_step
   expect play(30, [sends, hears, hears], 5) fails Flaw.bad_step
 }
+
+// The machine waits for `delay` ticks, and has to leave after five.
+fn finding_after(edges: Str, delay: Int, standstill: Standstill?) -> Finding {
+  parsed = parser.parse("machine M \{ clock t state a while t <= 5us {edges} }")
+  run = Run { places: 0, steps: [TimedStep { delay, actions: [] }] }
+  confirm(parsed, :soundness, run, standstill).finding
+}
+
+test "a standstill is confirmed only as the kind that was found, and only at its last moment" {
+  expect finding_after("", 5, :time_stops) == :time_stops([0])
+  expect finding_after("", 5, :missing_timeout) == :missing_timeout([0])
+  expect finding_after("", 5, none) fails Flaw.nothing_wrong
+  expect finding_after("", 4, each(Standstill.all)) fails Flaw.nothing_wrong
+}
+
+test "a machine with an edge of its own may stop time, but lacks no timeout" {
+  expect finding_after("a -> a", 5, :time_stops) == :time_stops([0])
+  expect finding_after("a -> a", 5, :missing_timeout) fails Flaw.nothing_wrong
+}
