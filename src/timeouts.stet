@@ -42,30 +42,30 @@ pub fn find_missing(network: Network, places: [Place], edit budget: Budget) -> L
 
 // Returns a slot of the place's zones, and what has to hold at the end of a trace to it.
 fn find_in(network: Network, place: Place, edit budget: Budget) -> (Size, Case)? {
+  proved require network.is_stay(place.stay, place.situation)
   claim if succeeds and result is none { is_clear(network, place) }
 
   timeouts = timeouts_in(network, place.situation, edit budget)
-  stay = network.stay(place.situation)
   for machine, state in place.situation.states {
     invariant every k in 0..machine {
       every test in meaning.stay_of(network.model, k, place.situation.states[k]) {
-        is_ready_for(place.zones, stay, last_moment(test), timeouts)
+        is_ready_for(place.zones, place.stay, last_moment(test), timeouts)
       }
     }
 
     tests = network.model.machines[machine].states[state].stay
     for at, test in tests {
       invariant every each in tests[..at] {
-        is_ready_for(place.zones, stay, last_moment(each), timeouts)
+        is_ready_for(place.zones, place.stay, last_moment(each), timeouts)
       }
 
       last = last_moment(test)
-      (slot, zone) = unready_part(place.zones, stay, last, timeouts) else continue
-      return (slot, ending_in(zone, stay, last, timeouts))
+      (slot, zone) = unready_part(place.zones, place.stay, last, timeouts) else continue
+      return (slot, ending_in(zone, place.stay, last, timeouts))
     }
   }
 
-  proof clears_place(network, place, stay, timeouts)
+  proof clears_place(network, place, timeouts)
   none
 }
 

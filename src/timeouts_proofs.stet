@@ -111,12 +111,12 @@ proof fn ends_at_last_moment(situation: Situation, point: Point, test: ClockTest
   claim last_moment(test).halves_from(point) == halves
 }
 
-proof fn clears_place(network: Network, place: Place, stay: Case, timeouts: [Timeout]) {
-  require network.is_stay(stay, place.situation)
+proof fn clears_place(network: Network, place: Place, timeouts: [Timeout]) {
+  require network.is_stay(place.stay, place.situation)
   require every timeout in timeouts { is_real(network, place.situation, timeout) }
   require every machine, state in place.situation.states {
     every test in meaning.stay_of(network.model, machine, state) {
-      is_ready_for(place.zones, stay, last_moment(test), timeouts)
+      is_ready_for(place.zones, place.stay, last_moment(test), timeouts)
     }
   }
 
@@ -139,7 +139,7 @@ proof fn clears_place(network: Network, place: Place, stay: Case, timeouts: [Tim
       }
     } by {
       ends_at_last_moment(place.situation, point, test, wait.halves)
-      prove all_hold(stay, after_halves(point, wait.halves))
+      prove all_hold(place.stay, after_halves(point, wait.halves))
       prove any timeout in timeouts { timeout.is_due(last_moment(test), point) }
     }
   }
