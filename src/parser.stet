@@ -15,8 +15,11 @@ type Parser {
   model: Model = Model {},
   names: Map<Text, Meaning> = Map(),  // A clock is kept under its full name.
   machine: Size? = none,              // The machine whose braces are open.
-  awaited: Map<Size, Size> = Map(),   // Where each signal is first received, or is a trigger.
+  awaited: List<Awaited> = [],
 }
+
+// A place in the text where an edge receives a signal, or a limit has it as its trigger.
+data Awaited { signal: Size, offset: Size }
 
 // The rest of a statement, which is read once every name is known.
 type Postponed { input: Statement, subject: Subject }
@@ -49,11 +52,10 @@ pub fn parse(text: Str) -> Model {
 fn Parser.check_senders(self) {
   signals = @model.machines.flat_map(machine => machine.edges.filter_map(edge => edge.sends))
   sent = Set.of(signals)
-  for signal, offset in @awaited {
-    if sent.has(signal) { continue }
-    message = "no edge sends '{@model.signals[signal]}'. Is a 'send' missing?"
-    fail tokens.Mistake { offset, message }
-  }
+  unsent = @awaited.filter(each => not sent.has(each.signal))
+  first = unsent.min_by(each => each.offset) else return
+  message = "no edge sends '{@model.signals[first.signal]}'. Is a 'send' missing?"
+  fail tokens.Mistake { offset: first.offset, message }
 }
 
 // The first pass. Returns what the rest of the statement is about, if that has to wait.
@@ -207,7 +209,10 @@ fn Parser.clause(edit self, edit input: Statement, machine: Size, edit edge: Edg
   if input.eat("when") {
     edge.guard = @condition(edit input)
   } else if input.eat("receive") {
-    edge.receives = @awaited_signal(input.name())
+    name = input.name()
+    signal = @signal(name)
+    edge.receives = signal
+    @awaited.push(Awaited { signal, offset: name.offset })
   } else if input.eat("send") {
     edge.sends = @signal(input.name())
   } else if input.eat("reset") {
@@ -233,9 +238,9 @@ fn Parser.update(self, edit input: Statement) -> Update {
 fn Parser.rule(edit self, edit input: Statement) -> Rule {
   if input.eat("never") { return :forbid(@condition(edit input)) }
   if not input.eat("after") { fail input.expected("'never' or 'after'") }
-  first = input.peek()
+  offset = input.peek().offset
   trigger = @event(edit input)
-  if trigger is :signal(_) { _ = @awaited_signal(first) }
+  if trigger is :signal(signal) { @awaited.push(Awaited { signal, offset }) }
   input.skip("expect")
   response = @event(edit input)
   is_strict = input.eat("before")
@@ -266,12 +271,6 @@ fn Parser.state(self, machine: Size, name: Token) -> Size {
 fn Parser.signal(self, name: Token) -> Size {
   some(:signal(signal)) =
     @names.get(name.text) else fail name.mistake("'{name.text}' isn't declared as a signal")
-  signal
-}
-
-fn Parser.awaited_signal(edit self, name: Token) -> Size {
-  signal = @signal(name)
-  if not @awaited.has(signal) { @awaited[signal] = name.offset }
   signal
 }
 
