@@ -3,6 +3,7 @@ import ./model_text
 import ./parser
 import ./random_models
 import ./regions
+import ./tallies { tally }
 import ./times
 
 // A counterexample is given by its delays.
@@ -275,36 +276,6 @@ test "a later trigger doesn't put a deadline off" {
     == "1s 1s 1s 0.501s"
 }
 
-// Compares every verdict on a random model with the plain checker's, and returns what they were.
-// That checker needs times of a few ticks, but stretching them all alike changes no verdict.
-fn compare_with_regions(seed: Int) -> List<Text> {
-  plain = random_models.random_model(seed)
-  is_faulty = regions.has_faulty_step(plain)
-  stops = not is_faulty and regions.can_stop_time(plain)
-  is_unsound = is_faulty or stops or regions.lacks_timeout(plain)
-  answers = plain.limits.map(limit => regions.answer(plain, limit.rule))
-  for unit in random_models.units {
-    text = model_text.text_of(random_models.random_model(seed, unit))
-    parsed = parser.parse(text)
-    soundness = check_soundness(parsed, 100_000)
-    expect_verdict(soundness, is_unsound, "soundness of\n{text}")
-    expect stops == (soundness is :broken(trace) and trace.finding is :time_stops(_))
-    if stops and soundness is :broken(trace) {
-      expect regions.has_time_stopped(plain, trace.end, i128(unit) * 10.pow(trace.run.places))
-    }
-
-    for at, limit in parsed.limits {
-      verdict = check_limit(parsed, limit.rule, :proved(false), 100_000)
-      expect_verdict(verdict, answers[at] is :broken, "{limit.name} of\n{text}")
-      expect (verdict is :proved(true)) == (answers[at] is :idle)
-    }
-  }
-
-  var outcomes: List<Text> = [if is_faulty { "faulty" } else if stops { "stops" } else { "sound" }]
-  for at, limit in plain.limits { outcomes.push("{limit.name} {answers[at] is :broken}") }
-  outcomes
-}
-
 fn expect_verdict(verdict: Verdict, is_broken: Bool, subject: Str) {
   agrees = if is_broken { verdict is :broken(_) } else { verdict is :proved(_) }
   if not agrees {
@@ -312,79 +283,113 @@ fn expect_verdict(verdict: Verdict, is_broken: Bool, subject: Str) {
   }
 }
 
+type Soundness = faulty_step | time_stops | missing_timeout | sound
+
+// The first kind of fault that the plain checker finds, in the order that they're looked for.
+// Looking for stopped time is slow, so it can be left out for a model that's built not to stop.
+fn plain_soundness(plain: Model, may_stop: Bool = true) -> Soundness {
+  if regions.has_faulty_step(plain) { return :faulty_step }
+  if may_stop and regions.can_stop_time(plain) { return :time_stops }
+  if regions.lacks_timeout(plain) { :missing_timeout } else { :sound }
+}
+
+// The plain checker needs times of a few ticks, but stretching them all alike changes no verdict.
+// So `stretched` is the plain model, with `unit` ticks for each of its own.
+fn expect_soundness(expected: Soundness, plain: Model, stretched: Model, unit: Int) {
+  verdict = check_soundness(stretched, 100_000)
+  expect_verdict(verdict, expected is not :sound, "soundness of\n{model_text.text_of(stretched)}")
+  :broken(trace) = verdict else return
+  scale = i128(unit) * 10.pow(trace.run.places)
+  match trace.finding {
+    :late_arrival(_) | :out_of_range(_) => expect expected == :faulty_step
+    :time_stops(_) => {
+      expect expected == :time_stops
+      expect regions.has_time_stopped(plain, trace.end, scale)
+    }
+    :missing_timeout(machines) => {
+      expect expected == :missing_timeout
+      expect regions.without_timeout(plain, trace.end, scale) == machines
+    }
+    :forbidden | :missed(_, _) => panic("a broken limit is no fault in the model")
+  }
+}
+
+// Compares every verdict on a random model with the plain checker's, and returns what they were.
+fn compare_random(seed: Int) -> List<Text> {
+  plain = random_models.random_model(seed)
+  soundness = plain_soundness(plain)
+  answers = plain.limits.map(limit => regions.answer(plain, limit.rule))
+  for unit in random_models.units {
+    text = model_text.text_of(random_models.random_model(seed, unit))
+    parsed = parser.parse(text)
+    expect_soundness(soundness, plain, parsed, unit)
+    for at, limit in parsed.limits {
+      verdict = check_limit(parsed, limit.rule, :proved(false), 100_000)
+      expect_verdict(verdict, answers[at] is :broken, "{limit.name} of\n{text}")
+      expect (verdict is :proved(true)) == (answers[at] is :idle)
+    }
+  }
+
+  var outcomes: List<Text> = [soundness.name]
+  for at, limit in plain.limits { outcomes.push("{limit.name} {answers[at] is :broken}") }
+  outcomes
+}
+
 test "verdicts match the plain checker's" (seed: Int) {
   set_time_limit(120s)
-  _ = compare_with_regions(seed)
+  _ = compare_random(seed)
 }
 
-test "so do those on a fixed set of models, which has plenty of each outcome" {
+test "verdicts match the plain checker's on fixed models, with plenty of each outcome" {
   set_time_limit(120s)
-  var counts = Map<Text, Int>()
-  for seed in 0..120 {
-    for outcome in compare_with_regions(seed) { counts.increment(outcome) }
-  }
-
+  counts = tally(120, compare_random)
   expect counts.size == 9 and counts.values().all(count => count >= 10)
+  expect not counts.has("missing_timeout")  // The rescued models below have plenty of those.
 }
 
-// Returns whether time stops.
-fn compare_stopping(seed: Int) -> Bool {
+fn compare_cramped(seed: Int) -> Soundness {
   cramped = random_models.cramped_model(seed)
-  stops = regions.can_stop_time(cramped)
-  soundness = check_soundness(cramped, 100_000)
-  is_unsound = stops or regions.lacks_timeout(cramped)
-  expect_verdict(soundness, is_unsound, "soundness of\n{model_text.text_of(cramped)}")
-  expect stops == (soundness is :broken(trace) and trace.finding is :time_stops(_))
-  if stops and soundness is :broken(trace) {
-    expect regions.has_time_stopped(cramped, trace.end, 10.pow(trace.run.places))
-  }
-
-  stops
+  soundness = plain_soundness(cramped)
+  expect soundness != :faulty_step
+  expect_soundness(soundness, cramped, cramped, 1)
+  soundness
 }
 
 test "time stops in a cramped model just when the plain checker says so" (seed: Int) {
-  _ = compare_stopping(seed)
+  _ = compare_cramped(seed)
 }
 
-test "so it does in a fixed set of those, which has plenty of each outcome" {
+test "time stops just when the plain checker says so, in about half of the fixed cramped models" {
   set_time_limit(120s)
-  stopping = List.filled_by(10_000, seed => compare_stopping(seed)).count(stops => stops)
+  stopping = List.filled_by(10_000, compare_cramped).count(soundness => soundness is :time_stops)
   expect 3000 <= stopping <= 7000
 }
 
-// `stretched` is the plain model, with `unit` ticks for each of its own. Returns what was found.
-fn compare_timeouts(plain: Model, stretched: Model, unit: Int) -> Text {
-  if regions.has_faulty_step(plain) { return "faulty" }
-  is_lacking = regions.lacks_timeout(plain)
-  soundness = check_soundness(stretched, 100_000)
-  expect_verdict(soundness, is_lacking, "timeouts of\n{model_text.text_of(stretched)}")
-  :broken(trace) = soundness else return "sound"
-  :missing_timeout(machines) = trace.finding else panic("a rescued model can't stop time")
-  scale = i128(unit) * 10.pow(trace.run.places)
-  expect regions.without_timeout(plain, trace.end, scale) == machines
-  "lacking"
+// Gives both models a rescuer, which keeps time from stopping.
+fn compare_rescued(plain: Model, stretched: Model, unit: Int) -> Soundness {
+  rescued = random_models.with_rescuer(plain)
+  soundness = plain_soundness(rescued, may_stop: false)
+  expect_soundness(soundness, rescued, random_models.with_rescuer(stretched), unit)
+  soundness
 }
 
-fn compare_rescued(seed: Int) -> List<Text> {
+// Returns the outcomes for a random model and for a cramped one.
+fn compare_both_rescued(seed: Int) -> List<Text> {
   unit = random_models.units[seed.floor_mod(random_models.units.size)]
-  plain = random_models.with_rescuer(random_models.random_model(seed))
-  stretched = random_models.with_rescuer(random_models.random_model(seed, unit))
-  cramped = random_models.with_rescuer(random_models.cramped_model(seed))
-  [compare_timeouts(plain, stretched, unit), "cramped {compare_timeouts(cramped, cramped, 1)}"]
+  plain = random_models.random_model(seed)
+  stretched = random_models.random_model(seed, unit)
+  cramped = random_models.cramped_model(seed)
+  ["{compare_rescued(plain, stretched, unit)}", "cramped {compare_rescued(cramped, cramped, 1)}"]
 }
 
 test "a timeout is missing just when the plain checker says so" (seed: Int) {
   set_time_limit(120s)
-  _ = compare_rescued(seed)
+  _ = compare_both_rescued(seed)
 }
 
-test "so it is in a fixed set of models, which has plenty of each outcome" {
+test "missing timeouts match the plain checker's on fixed models, with plenty of each outcome" {
   set_time_limit(120s)
-  var counts = Map<Text, Int>()
-  for seed in 0..600 {
-    for outcome in compare_rescued(seed) { counts.increment(outcome) }
-  }
-
+  counts = tally(600, compare_both_rescued)
   expect counts.size == 5 and counts.values().all(count => count >= 50)
 }
 
@@ -431,7 +436,8 @@ fn culprit_text(seed: Int, unit: Int) -> Text {
     """
 }
 
-// Returns false if the seed's own model has a fault that could share the blame.
+// Returns whether the seed's model was tried. It isn't if it has a fault that could share the
+// blame. A missing timeout can't, since stopped time is looked for first.
 fn check_blame(seed: Int) -> Bool {
   for unit in [1, 1_000_001] {
     others = random_models.random_model(seed, unit)
@@ -446,7 +452,7 @@ fn check_blame(seed: Int) -> Bool {
   true
 }
 
-test "a machine that stops time in a sound model is the one that's blamed" {
+test "the only machine that stops time is the one that's blamed" {
   set_time_limit(120s)
-  expect List.filled_by(600, seed => check_blame(seed)).count(is_sound => is_sound) >= 100
+  expect List.filled_by(600, seed => check_blame(seed)).count(was_tried => was_tried) >= 100
 }
