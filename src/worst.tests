@@ -1,8 +1,11 @@
-import ./model { Limit, Rule }
+import ./model { Limit }
 import ./model_text
 import ./parser
 import ./random_models
 import ./regions { Longest }
+import ./tallies { tally }
+
+const ample_budget = 100_000
 
 fn Worst.summary(self) -> Text {
   match self {
@@ -14,22 +17,37 @@ fn Worst.summary(self) -> Text {
   }
 }
 
-// Measures the first limit.
-fn measured(text: Str, budget_size: Size = 100_000) -> Worst {
-  parsed = parser.parse(text)
-  :deadline(deadline) = parsed.limits[0].rule else panic("the limit has to be a deadline")
-  soundness = checker.check_soundness(parsed, budget_size)
-  verdict = checker.check_limit(parsed, :deadline(deadline), soundness, budget_size)
-  measure(parsed, deadline, soundness, verdict, budget_size)
+fn deadline_of(limit: Limit) -> Deadline {
+  :deadline(deadline) = limit.rule else panic("the limit has to be a deadline")
+  deadline
 }
 
-fn worst_of(text: Str, budget_size: Size = 100_000) -> Text {
-  measured(text, budget_size).summary()
+// Checks a deadline, and then measures it. Unless told otherwise, this takes the model to be sound.
+fn measured(
+  model: Model,
+  deadline: Deadline,
+  measure_budget: Size = ample_budget,
+  check_budget: Size = ample_budget,
+  soundness: Verdict = :proved(false),
+) -> Worst {
+  verdict = checker.check_limit(model, :deadline(deadline), soundness, check_budget)
+  measure(model, deadline, soundness, verdict, measure_budget)
+}
+
+// What the command would answer for the first limit.
+fn answer_for(text: Str, budget_size: Size = ample_budget) -> Worst {
+  parsed = parser.parse(text)
+  soundness = checker.check_soundness(parsed, budget_size)
+  measured(parsed, deadline_of(parsed.limits[0]), budget_size, budget_size, soundness)
+}
+
+fn worst_of(text: Str, budget_size: Size = ample_budget) -> Text {
+  answer_for(text, budget_size).summary()
 }
 
 // How long the trace of a worst run has waited at its end.
 fn traced_wait(text: Str) -> Text {
-  :measured(Measurement { trace, .. }) = measured(text) else panic("there has to be a worst time")
+  :measured(Measurement { trace, .. }) = answer_for(text) else panic("there has to be a worst time")
   :missed(_, waited) = trace.finding else panic("the trace has to end in a wait")
   times.seconds_text(waited, trace.run.places)
 }
@@ -143,7 +161,7 @@ fn retries(limit: Str) -> Text {
 test "a deadline that's proved on some budget can be measured on it too" {
   for size in 0..200 {
     parsed = parser.parse(retries("within 40s"))
-    :deadline(deadline) = parsed.limits[0].rule else panic("the limit is a deadline")
+    deadline = deadline_of(parsed.limits[0])
     verdict = checker.check_limit(parsed, :deadline(deadline), :proved(false), 5 * size)
     expect (measure(parsed, deadline, :proved(false), verdict, 5 * size) is :measured(_))
       == (verdict is :proved(_))
@@ -158,7 +176,7 @@ test "a budget that's too small gives no worst time, and never the wrong one" {
 }
 
 // The wait is for M to get from its first state, `a`, to `done`.
-fn wait_in(body: Str, others: Str = "", budget_size: Size = 100_000) -> Text {
+fn wait_in(body: Str, others: Str = "", budget_size: Size = ample_budget) -> Text {
   text = """
     signal scan
     machine M \{ clock t, u {body} state done }
@@ -248,10 +266,8 @@ fn expected_summary(longest: Longest, unit: Int) -> Text {
 }
 
 // Measuring doesn't rely on a model's being sound, so this measures faulty ones too.
-fn expect_worst(model: Model, rule: Rule, longest: Longest, unit: Int) {
-  :deadline(deadline) = rule else panic("only a deadline is measured")
-  verdict = checker.check_limit(model, rule, :proved(false), 100_000)
-  found = measure(model, deadline, :proved(false), verdict, 100_000).summary()
+fn expect_worst(model: Model, deadline: Deadline, longest: Longest, unit: Int) {
+  found = measured(model, deadline).summary()
   if found != expected_summary(longest, unit) {
     panic("the plain checker says {longest}, and not '{found}', for\n{model_text.text_of(model)}")
   }
@@ -260,7 +276,7 @@ fn expect_worst(model: Model, rule: Rule, longest: Longest, unit: Int) {
 fn kind_of(longest: Longest) -> Text { "{longest}".cut('(').0 }
 
 // Returns the kind of each of the model's worst times.
-fn compare_with_regions(seed: Int) -> List<Text> {
+fn compare_random(seed: Int) -> List<Text> {
   plain = random_models.random_model(seed)
   var kinds = List<Text>()
   for at, limit in plain.limits {
@@ -269,7 +285,7 @@ fn compare_with_regions(seed: Int) -> List<Text> {
     kinds.push(kind_of(longest))
     for unit in random_models.units {
       stretched = random_models.random_model(seed, unit)
-      expect_worst(stretched, stretched.limits[at].rule, longest, unit)
+      expect_worst(stretched, deadline_of(stretched.limits[at]), longest, unit)
     }
   }
 
@@ -278,51 +294,40 @@ fn compare_with_regions(seed: Int) -> List<Text> {
 
 fn compare_circling(seed: Int) -> Text {
   circling = random_models.circling_model(seed)
-  :deadline(deadline) = circling.limits[0].rule else panic("its limit is a deadline")
+  deadline = deadline_of(circling.limits[0])
   longest = regions.longest_wait(circling, deadline)
-  expect_worst(circling, :deadline(deadline), longest, 1)
+  expect_worst(circling, deadline, longest, 1)
   kind_of(longest)
 }
 
 test "worst times match the plain checker's" (seed: Int) {
   set_time_limit(120s)
-  expect compare_with_regions(seed) succeeds
+  expect compare_random(seed) succeeds
   expect compare_circling(seed) succeeds
 }
 
-test "so do those of a fixed set of models, which has plenty of each kind" {
+test "worst times match the plain checker's on fixed models, with plenty of each kind" {
   set_time_limit(120s)
-  var counts = Map<Text, Int>()
-  for seed in 0..80 {
-    for kind in compare_with_regions(seed) { counts.increment(kind) }
-  }
-
+  counts = tally(80, compare_random)
   expect counts.size == 4 and counts.values().all(count => count >= 10)
 }
 
-test "so do those of a fixed set in which only a circle can make a wait endless" {
+test "worst times match the plain checker's where only a circle can make a wait endless" {
   set_time_limit(120s)
-  var counts = Map<Text, Int>()
-  for seed in 0..5000 { counts.increment(compare_circling(seed)) }
+  counts = tally(5000, seed => [compare_circling(seed)])
   expect counts.size == 3 and counts.values().all(count => count >= 500)
 }
 
-// The verdict is given, so that only measuring is short of budget.
-fn worst_on(model: Model, deadline: Deadline, budget_size: Size) -> Text {
-  verdict = checker.check_limit(model, :deadline(deadline), :proved(false), 100_000)
-  measure(model, deadline, :proved(false), verdict, budget_size).summary()
-}
-
+// The verdicts have an ample budget, so that only measuring is short of it.
 test "a worst time that's measured under a loose limit is under a tight one, on any budget" (
   seed: Int,
 ) {
   drawn = each(random_models.circling_model(seed), random_models.random_model(seed))
-  some(Limit { rule: :deadline(deadline), .. }) =
-    drawn.limits.last() else panic("it has a deadline")
+  deadline = deadline_of(drawn.limits[drawn.limits.size - 1])
   if regions.longest_wait(drawn, deadline) is :endless { return }
   loose = Deadline { ..deadline, time: max_ticks, is_strict: false }
   tight = Deadline { ..deadline, time: 0, is_strict: false }
   var size = 1
-  while worst_on(drawn, loose, size) == "undecided" { size += 1 + size / 8 }
-  expect worst_on(drawn, tight, size) == worst_on(drawn, loose, size)
+  while measured(drawn, loose, size) is :undecided { size += 1 + size / 8 }
+  expect measured(drawn, tight, size).summary() == measured(drawn, loose, size).summary()
 }
