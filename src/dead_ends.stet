@@ -49,10 +49,9 @@ pub fn find(places: [Place], place: Size, take zone: Zone, edit budget: Budget) 
 
 fn moves_from(places: [Place], spot: Spot) -> List<(Stage, Spot)> {
   place = places[spot.place]
-  survey = place.survey else panic("a finished search has surveyed all that it reached")
-  survey.exits.filter_map(exit => {
+  place.exits().filter_map(exit => {
     zone = try search.after_move(spot.zone, exit.move)
-    (Stage { stay: place.stay, move: exit.move }, arrival(places, exit.target, zone))
+    (place.stage(exit.move), arrival(places, exit.target, zone))
   })
 }
 

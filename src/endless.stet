@@ -115,8 +115,7 @@ fn links_of(places: [Place], stopwatch: Size) -> List<Link> {
   for from, place in places {
     if not place.situation.is_waiting { continue }
     hull = place.zones.hull() else continue
-    survey = place.survey else panic("a finished search has surveyed all that it reached")
-    for exit in survey.exits {
+    for exit in place.exits() {
       goes_on = places[exit.target].situation.is_waiting and not exit.move.resets.has(stopwatch)
       if not goes_on or not hull.meets_all(exit.move.guard) { continue }
       links.push(Link { from, to: exit.target, stay: place.stay, move: exit.move })

@@ -41,10 +41,8 @@ pub fn find_stop(places: [Place], stopwatch: Size, edit budget: Budget) -> List<
       stuck = stuck_part(zone, lively, stopwatch, edit budget) else continue
       dead_end = dead_ends.find(places, number, stuck, edit budget)
       end = places[dead_end.end.place]
-      ending = Move { actions: [], guard: look_alikes(dead_end.end.zone, end.ceilings) }
-      return search.path_to(places, Node { place: number, slot })
-        + dead_end.path
-        + [Stage { stay: end.stay, move: ending }]
+      ending = end.wait_until(look_alikes(dead_end.end.zone, end.ceilings))
+      return search.path_to(places, Node { place: number, slot }) + dead_end.path + [ending]
     }
   }
 
@@ -62,8 +60,7 @@ fn Progress.work_backward(edit self, places: [Place], stopwatch: Size, edit budg
   var entrances = List.filled(places.size, List<Entrance>())
   for source, place in places {
     hull = @hulls[source] else continue
-    survey = place.survey else panic("a finished search has surveyed all that it reached")
-    for exit in survey.exits {
+    for exit in place.exits() {
       if not hull.meets_all(exit.move.guard) { continue }
       entrances[exit.target].push(Entrance { source, move: exit.move })
     }

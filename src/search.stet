@@ -31,6 +31,17 @@ pub data Place {
 // Whether a finished search got here with a deadline running.
 pub fn Place.has_wait(self) -> Bool { @situation.is_waiting and @explored > 0 }
 
+// The moves out of a place that a search has explored.
+pub fn Place.exits(self) -> [Exit] {
+  survey = @survey else panic("a place is surveyed when it's first explored")
+  survey.exits
+}
+
+pub fn Place.stage(self, take move: Move) -> Stage { Stage { stay: @stay, move } }
+
+// The last stage of a path, in which the machines only wait here until the guard holds.
+pub fn Place.wait_until(self, take guard: Case) -> Stage { @stage(Move { actions: [], guard }) }
+
 pub data Survey { exits: List<Exit>, endings: List<Move> }
 pub data Exit { move: Move, target: Size }
 pub data Node { place: Size, slot: Size }
@@ -107,8 +118,7 @@ pub fn explore(network: Network, edit budget: Budget) -> Outcome {
     spec before = search
     node = Node { place: number, slot: search.places[number].explored }
     if search.follow(node, edit budget) is some(ending) {
-      last = Stage { stay: search.places[number].stay, move: ending }
-      return :found(path_to(search.places, node) + [last])
+      return :found(path_to(search.places, node) + [search.places[number].stage(ending)])
     }
 
     proof stays_under_way(before, search)
@@ -266,8 +276,7 @@ pub fn path_to(places: [Place], last: Node) -> List<Stage> {
   while places[node.place].origins[node.slot] is some(origin) {
     node = origin.parent
     place = places[node.place]
-    survey = place.survey else panic("a place is surveyed before it's left")
-    path.push(Stage { stay: place.stay, move: survey.exits[origin.exit].move })
+    path.push(place.stage(place.exits()[origin.exit].move))
   }
 
   path.reverse()

@@ -7,7 +7,7 @@ import ./budget { Budget }
 import ./cases { Case, Situation, zone_clock }
 import ./meaning { Instant, Wait }
 import ./model { Action, ClockTest }
-import ./network { Move, Network }
+import ./network { Network }
 import ./runs
 import ./search { Node, Place, Stage }
 import ./zone_sets { ZoneSet }
@@ -32,8 +32,7 @@ pub fn find_missing(network: Network, places: [Place], edit budget: Budget) -> L
 
     if place.zones.slots.is_empty() { continue }
     (slot, guard) = find_in(network, place, edit budget) else continue
-    ending = Stage { stay: place.stay, move: Move { actions: [], guard } }
-    return search.path_to(places, Node { place: number, slot }) + [ending]
+    return search.path_to(places, Node { place: number, slot }) + [place.wait_until(guard)]
   }
 
   proof clears_every_run(network, places)

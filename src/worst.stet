@@ -10,7 +10,7 @@ import ./deadlines
 import ./endless
 import ./meaning
 import ./model { Deadline, Goal, Model }
-import ./network { Move, Network }
+import ./network { Network }
 import ./replay { Trace }
 import ./runs
 import ./search { Node, Place, Stage }
@@ -173,6 +173,6 @@ fn trace_to(model: Model, places: [Place], node: Node, limit: Deadline) -> Trace
   goal = Goal.limit(:deadline(limit))
   [guard] = cases.of_test(deadlines.in_time(limit, model.clocks.size), false)
     else panic("being late is a single case")
-  ending = Stage { stay: places[node.place].stay, move: Move { actions: [], guard } }
+  ending = places[node.place].wait_until(guard)
   checker.trace_of(Network(model, goal), search.path_to(places, node) + [ending])
 }
