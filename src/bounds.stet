@@ -68,6 +68,17 @@ pub fn Bound.is_tighter_than(self, other: Bound) -> Bool {
   @code < other.code
 }
 
+// Whether each bound of `outer` is at least as loose as the one in its position in `inner`.
+pub fn is_nowhere_tighter(outer: [Bound], inner: [Bound]) -> Bool {
+  require outer.size == inner.size
+
+  for at, bound in outer {
+    if bound.is_tighter_than(inner[at]) { return false }
+  }
+
+  true
+}
+
 // The bound on a sum of two gaps, which is strict if either bound is.
 pub fn Bound.plus(self, other: Bound) -> Bound {
   claim every first: Gap, second: Gap {

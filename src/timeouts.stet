@@ -134,21 +134,8 @@ fn part_outside(take zone: Zone, covers: [Case]) -> Zone? {
   }
 
   at = covers.find_where(cover => zone.meets_all(cover)) else return zone
-  for done, constraint in covers[at] {
-    invariant every point: Point {
-      if (old zone).has(point) {
-        cases.holds_in_some(covers, point)
-          or (zone.has(point) and all_hold(covers[at][..done], point))
-      }
-    }
-
-    if zone.can_meet(constraint.negated()) {
-      var piece = copy zone
-      _ = piece.constrain(constraint.negated())
-      if part_outside(piece, covers[at + 1..]) is some(part) { return part }
-    }
-
-    if not zone.constrain(constraint) { panic("the zone meets the whole case") }
+  for piece in take zone.outside(covers[at]) {
+    if part_outside(piece, covers[at + 1..]) is some(part) { return part }
   }
 
   none

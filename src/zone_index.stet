@@ -3,7 +3,7 @@
 // The zones are kept in a tree. Each fork parts its zones by the highest bit in which any of their
 // bounds differ, so near ones stay together, whatever order they come in. A fork also has an
 // envelope: the loosest and the tightest of each bound, among the zones that are still in it.
-import ./bounds { Bound, at_most }
+import ./bounds { Bound, at_most, is_nowhere_tighter }
 import ./zones { Zone }
 
 const leaf_size = 12
@@ -183,12 +183,4 @@ fn Envelope.may_match(self, query: Query, zone: Zone) -> Bool {
       true
     }
   }
-}
-
-fn is_nowhere_tighter(outer: [Bound], inner: [Bound]) -> Bool {
-  for at, bound in outer {
-    if bound.is_tighter_than(inner[at]) { return false }
-  }
-
-  true
 }

@@ -253,11 +253,7 @@ pub fn Zone.includes(self, other: Zone) -> Bool {
     }
   }
 
-  for at, bound in @cells {
-    if bound.is_tighter_than(other.cells[at]) { return false }
-  }
-
-  true
+  bounds.is_nowhere_tighter(@cells, other.cells)
 }
 
 // Forgets what no later test can tell, which leaves only finitely many zones. A clock's ceiling is

@@ -56,9 +56,25 @@ pub fn Zone.join(edit self, other: Zone) {
 }
 
 // The points that aren't in the other zone, as zones that don't overlap.
-pub fn Zone.without(self, other: Zone) -> List<Zone> {
+pub fn Zone.without(self, other: Zone) -> List<Zone> { @outside(other.constraints()) }
+
+// The points that fail any of the constraints, as zones that don't overlap.
+pub fn Zone.outside(self, constraints: [Constraint]) -> List<Zone> {
+  claim every point: Point {
+    if @has(point) and not all_hold(constraints, point) {
+      any piece in result { piece.has(point) }
+    }
+  }
+
   var inside = copy self, pieces = List<Zone>()
-  for constraint in other.constraints() {
+  for at, constraint in constraints {
+    invariant every point: Point {
+      if @has(point) {
+        (inside.has(point) and all_hold(constraints[..at], point))
+          or any piece in pieces { piece.has(point) }
+      }
+    }
+
     if not inside.can_meet(constraint.negated()) { continue }
     var piece = copy inside
     _ = piece.constrain(constraint.negated())
