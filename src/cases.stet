@@ -163,15 +163,8 @@ pub fn always_if(holds: Bool) -> List<Case> {
   if holds { [[]] } else { [] }
 }
 
-// Up to this many cases cost little, and are left as written. Their order decides which run is
-// shown.
-const few_cases = 32
-
-// Past this many, comparing each with the rest takes too long, and the budget doesn't count that.
-const many_cases = 4096
-
 // The cases in which one of each list holds. Their number can double with each part of a condition,
-// so one that's within another is left out, and all new ones but the first are paid for.
+// so they're paid for. Their order decides which run is shown.
 pub fn both(firsts: [Case], seconds: [Case], edit budget: Budget) -> List<Case> {
   claim if succeeds {
     every point: Point {
@@ -184,40 +177,99 @@ pub fn both(firsts: [Case], seconds: [Case], edit budget: Budget) -> List<Case> 
 
   claim if succeeds and are_bare(firsts) and are_bare(seconds) { are_bare(result) }
 
-  // Bounds on different things never make a case needless.
-  should_compare = few_cases < firsts.size * seconds.size <= many_cases
-    and firsts.any(first => seconds.any(second => share_a_gap(first, second)))
-  var found = firsts.filter(first => should_compare and is_within_some(first, seconds))
-  spec unchanged = found
-  for i, first in firsts {
-    invariant every point: Point {
-      if point.scale > 0 {
-        holds_in_some(found, point)
-          == (holds_in_some(unchanged, point)
-            or (holds_in_some(firsts[..i], point) and holds_in_some(seconds, point)))
-      }
-    }
+  if is_worth_pruning(firsts, seconds) {
+    pruned_pairs(firsts, seconds, edit budget)
+  } else {
+    all_pairs(firsts, seconds, edit budget)
+  }
+}
 
-    if should_compare and is_within_some(first, seconds) { continue }
+// Up to this many cases cost little, and are left as written.
+const few_cases = 32
+
+// Past this many, comparing each with the rest takes too long, and the budget doesn't count that.
+const many_cases = 4096
+
+// Bounds on different things never make a case needless.
+fn is_worth_pruning(firsts: [Case], seconds: [Case]) -> Bool {
+  few_cases < firsts.size * seconds.size <= many_cases
+    and firsts.any(first => seconds.any(second => share_a_gap(first, second)))
+}
+
+// Joins each of the firsts to each of the seconds that it doesn't contradict, in that order.
+fn all_pairs(firsts: [Case], seconds: [Case], edit budget: Budget) -> List<Case> {
+  claim if succeeds {
+    adds_pairs(result, [], firsts, seconds) and Budget.spend never failed
+  }
+
+  claim if succeeds and are_bare(firsts) and are_bare(seconds) { are_bare(result) }
+
+  var found = List<Case>()
+  for i, first in firsts {
+    invariant adds_pairs(found, [], firsts[..i], seconds)
+
     spec earlier = found
     for j, second in seconds {
-      invariant every point: Point {
-        if point.scale > 0 {
-          holds_in_some(found, point)
-            == (holds_in_some(earlier, point)
-              or (all_hold(first, point) and holds_in_some(seconds[..j], point)))
-        }
-      }
+      invariant adds_pairs(found, earlier, [first], seconds[..j])
 
       if contradict(first, second) { continue }
-      add_case(edit found, joined(first, second), should_compare, edit budget)
+      add_case(edit found, joined(first, second), edit budget)
     }
   }
 
   found
 }
 
-fn add_case(edit cases: List<Case>, take case: Case, should_compare: Bool, edit budget: Budget) {
+// Covers the same points as `all_pairs`, but leaves out each pair that's within another case. A
+// first that's within one of the seconds stands for all its pairs. Those lead, and cost nothing.
+fn pruned_pairs(firsts: [Case], seconds: [Case], edit budget: Budget) -> List<Case> {
+  claim if succeeds {
+    adds_pairs(result, [], firsts, seconds) and Budget.spend never failed
+  }
+
+  claim if succeeds and are_bare(firsts) and are_bare(seconds) { are_bare(result) }
+
+  var found = List<Case>(), to_join = List<Case>()
+  for at, first in firsts {
+    invariant every case in firsts[..at] { found.has(case) or to_join.has(case) }
+    invariant every case in found { firsts.has(case) and is_within_some(case, seconds) }
+    invariant every case in to_join { firsts.has(case) }
+
+    if is_within_some(first, seconds) { found.push(first) } else { to_join.push(first) }
+  }
+
+  spec unchanged = found
+  for i, first in to_join {
+    invariant adds_pairs(found, unchanged, to_join[..i], seconds)
+
+    spec earlier = found
+    for j, second in seconds {
+      invariant adds_pairs(found, earlier, [first], seconds[..j])
+
+      if contradict(first, second) { continue }
+      pair = joined(first, second)
+      if is_within_some(pair, found) { continue }
+      found.retain(known => not is_within(known, pair))
+      add_case(edit found, pair, edit budget)
+    }
+  }
+
+  found
+}
+
+// `found` holds just where `earlier` does, or where one of the firsts and one of the seconds do.
+spec fn adds_pairs(found: [Case], earlier: [Case], firsts: [Case], seconds: [Case]) -> Bool {
+  every point: Point {
+    if point.scale > 0 {
+      holds_in_some(found, point)
+        == (holds_in_some(earlier, point)
+          or (holds_in_some(firsts, point) and holds_in_some(seconds, point)))
+    }
+  }
+}
+
+// A case is paid for unless it's the only one.
+fn add_case(edit cases: List<Case>, take case: Case, edit budget: Budget) {
   claim if succeeds {
     every point: Point {
       if point.scale > 0 {
@@ -225,11 +277,6 @@ fn add_case(edit cases: List<Case>, take case: Case, should_compare: Bool, edit 
           == (holds_in_some(old cases, point) or all_hold(old case, point))
       }
     }
-  }
-
-  if should_compare {
-    if is_within_some(case, cases) { return }
-    cases.retain(known => not is_within(known, case))
   }
 
   if not cases.is_empty() { budget.spend() }
