@@ -1,5 +1,6 @@
 import ./budget { OutOfBudget }
 import ./parser
+import ./zones { upper }
 
 fn count_cases(condition: Str, wanted: Bool, size: Size = 100) -> Int {
   parsed = parser.parse("machine M \{ clock t, u state a state b a -> b when {condition} }")
@@ -25,3 +26,15 @@ test "bounds that touch contradict each other unless both are inclusive" {
 }
 
 expect count_cases("t != 1s and u != 1s", true, size: 2) fails OutOfBudget {}
+
+fn up_to(clock: Size, ticks: Int) -> Case { [upper(clock, at_most(ticks))] }
+
+test "a few pairs of cases are all kept in order, and more than a few are pruned" {
+  var budget = Budget(100)
+  firsts = [9, 8, 7, 6, 5, 1].map(ticks => up_to(1, ticks))
+  seconds = [1, 2, 3, 4, 5].map(ticks => up_to(2, ticks))
+  expect both(firsts, seconds, edit budget)
+    == firsts.flat_map(first => seconds.map(second => first + second))
+  expect both(firsts, seconds + [up_to(1, 1)], edit budget)
+    == [up_to(1, 1), up_to(1, 9) + up_to(2, 5)]
+}

@@ -25,7 +25,7 @@ type Delay = Int where 0 <= it <= 2
 type Repeats = Int where 1 <= it <= 4
 data Burst { choice: Choice, delay: Delay, repeats: Repeats }
 
-// The rows that the ticket asks for, with one space between columns. Delays are in seconds.
+// The rows of a trace, folded plainly, with one space between columns. Delays are in seconds.
 fn plain_rows(taken: [(Choice, Int)]) -> List<Text> {
   var rows: List<Text> = ["delay time step"], time = 0
   for alike in taken.chunks_by(step => step) {

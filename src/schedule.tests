@@ -1,7 +1,5 @@
 import ./bounds { at_most, below }
-
-fn upper(clock: Size, bound: Bound) -> Constraint { Constraint { left: clock, right: 0, bound } }
-fn lower(clock: Size, bound: Bound) -> Constraint { Constraint { left: 0, right: clock, bound } }
+import ./zones { lower, upper }
 
 test "a strict bound is passed by a millisecond if there's room" {
   legs = [Leg { constraints: [lower(1, below(-2_000_000))], resets: [] }]

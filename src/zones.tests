@@ -1,5 +1,10 @@
-fn upper(clock: Size, bound: Bound) -> Constraint { Constraint { left: clock, right: 0, bound } }
-fn lower(clock: Size, bound: Bound) -> Constraint { Constraint { left: 0, right: clock, bound } }
+pub fn upper(clock: Size, bound: Bound) -> Constraint {
+  Constraint { left: clock, right: 0, bound }
+}
+
+pub fn lower(clock: Size, bound: Bound) -> Constraint {
+  Constraint { left: 0, right: clock, bound }
+}
 
 // Clock 2 was reset when clock 1 was between 2 and 3, and then any time passed.
 fn staggered() -> Zone {
