@@ -7,6 +7,7 @@ import ./budget { Budget }
 import ./search { Place, Stage }
 import ./zones { Zone }
 
+// A place, and a zone with all the points that waiting there leads to.
 pub data Spot { place: Size, zone: Zone }
 
 // The moves that lead on to a spot from which there are none, or they only go in circles.

@@ -6,7 +6,7 @@ import ./meaning { Instant, is_timeless }
 import ./model { ClockTest, Condition, Deadline }
 import ./zones { Point }
 
-pub type Wait = idle | started | continuing
+pub type WaitEffect = idle | started | continuing
 
 // What a step does to the wait. At the start of a run, `before` is none.
 pub fn wait_after(
@@ -15,7 +15,7 @@ pub fn wait_after(
   sent: Size?,
   after: Situation,
   edit budget: Budget,
-) -> Wait {
+) -> WaitEffect {
   proved require is_timeless(deadline.trigger), is_timeless(deadline.response)
   claim if succeeds { Budget.spend never failed }
   claim if succeeds {

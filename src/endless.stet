@@ -7,23 +7,25 @@
 import graph
 import ./budget { Budget }
 import ./cases { Case }
-import ./dead_ends { Spot }
 import ./model { Deadline, Model }
 import ./network { Move, Network }
 import ./search { Place }
 import ./zones { Zone, zero_clock }
 
-// A move that carries a wait on, between two places or between two spots.
+// A place, and a zone that a move lands in there, before any time passes.
+data Landing { place: Size, zone: Zone }
+
+// A move that carries a wait on, between two places or between two landings.
 data Link { from: Int, to: Int, stay: read Case, move: read Move, may_take_time: Bool = true }
 
-// A depth-first walk through spots, whose zones are from before time passes. A search lets a zone
-// stand in for those that it includes, but here that would close circles that no run can go round.
+// A depth-first walk through landings. A search lets a zone stand in for those that it includes,
+// but here that would close circles that no run can go round.
 type Walk {
   places: [Place],
   stopwatch: Size,            // It shows the time since the last move.
   ways_on: List<List<Link>>,  // For each place, the links that are worth following.
-  spots: List<Spot> = [],
-  numbers: Map<Spot, Int> = Map(),
+  landings: List<Landing> = [],
+  numbers: Map<Landing, Int> = Map(),
   is_visited: List<Bool> = [],
   links: List<Link> = [],
   links_checked: Size = 0,
@@ -37,7 +39,7 @@ pub fn has_endless_wait(model: Model, deadline: Deadline, edit budget: Budget) -
     search.explore(network, edit budget) else panic("a wait that isn't timed is never late")
   if places.any(place => place.has_wait() and place.stay.is_empty()) { return true }
 
-  // A circle of spots is one of places too, so most waits that end need no walk at all.
+  // A circle of landings is one of places too, so most waits that end need no walk at all.
   stopwatch = network.stopwatch()
   var ways_on = List.filled(places.size, List<Link>())
   for link in in_lasting_circles(places.size, links_of(places, stopwatch)) {
@@ -51,7 +53,7 @@ pub fn has_endless_wait(model: Model, deadline: Deadline, edit budget: Budget) -
     // The last zones to be found are the likeliest to be on a circle, and not on the way to one.
     for kept in reverse place.zones.slots {
       zone = kept else continue
-      if walk.finds_circle_from(Spot { place: number, zone }, edit budget) { return true }
+      if walk.finds_circle_from(Landing { place: number, zone }, edit budget) { return true }
     }
   }
 
@@ -59,17 +61,17 @@ pub fn has_endless_wait(model: Model, deadline: Deadline, edit budget: Budget) -
 }
 
 // Looks for a circle each time that the links have doubled, so it may miss one in the latest.
-fn Walk.finds_circle_from(edit self, take start: Spot, edit budget: Budget) -> Bool {
+fn Walk.finds_circle_from(edit self, take start: Landing, edit budget: Budget) -> Bool {
   claim if succeeds { Budget.spend never failed }
 
   var pending: List<Int> = [@number_of(start)]
   while pending.pop() is some(from) {
     if replace(edit @is_visited[from], true) { continue }
-    spot = @spots[from]
-    for way in copy @ways_on[spot.place] {
-      for (next, may_take_time) in take @landings(spot.zone, way) {
+    landing = @landings[from]
+    for way in copy @ways_on[landing.place] {
+      for (next, may_take_time) in take @zones_after(landing.zone, way) {
         budget.spend()
-        to = @number_of(Spot { place: way.to, zone: next })
+        to = @number_of(Landing { place: way.to, zone: next })
         @links.push(Link { ..way, from, to, may_take_time })
         pending.push(to)
       }
@@ -85,7 +87,7 @@ fn Walk.finds_circle_from(edit self, take start: Spot, edit budget: Budget) -> B
 
 // Where a link leads after a delay above zero, and after any delay if that's different. Each zone
 // comes with whether time may pass on the way to it.
-fn Walk.landings(self, start: Zone, way: Link) -> List<(Zone, Bool)> {
+fn Walk.zones_after(self, start: Zone, way: Link) -> List<(Zone, Bool)> {
   var zone = copy start
   zone.reset(@stopwatch)
   zone.let_time_pass()
@@ -98,16 +100,16 @@ fn Walk.landings(self, start: Zone, way: Link) -> List<(Zone, Bool)> {
   if delayed == whole { [(whole, may_take_time)] } else { [(delayed, true), (whole, false)] }
 }
 
-fn Walk.number_of(edit self, take spot: Spot) -> Int {
-  if @numbers.get(spot) is some(known) { return known }
-  @numbers[spot] = @spots.size
-  @spots.push(spot)
+fn Walk.number_of(edit self, take landing: Landing) -> Int {
+  if @numbers.get(landing) is some(known) { return known }
+  @numbers[landing] = @landings.size
+  @landings.push(landing)
   @is_visited.push(false)
-  @spots.size - 1
+  @landings.size - 1
 }
 
 fn Walk.has_circle(self) -> Bool {
-  in_lasting_circles(@spots.size, @links).any(link => link.may_take_time)
+  in_lasting_circles(@landings.size, @links).any(link => link.may_take_time)
 }
 
 fn links_of(places: [Place], stopwatch: Size) -> List<Link> {

@@ -131,10 +131,11 @@ pub spec fn Instant.is_broadcast(
 // edge of its own to take.
 pub spec fn Instant.lacks_timeout(self, model: Model) -> Bool {
   opaque
-  any wait: Wait { @lacks_timeout_after(model, wait.halves) }
+  any wait: WaitLength { @lacks_timeout_after(model, wait.halves) }
 }
 
-pub spec data Wait { halves: Int }  // Unlike a bare Int in an `any`, this may be any size.
+// Unlike a bare Int in an `any`, this may be any size.
+pub spec data WaitLength { halves: Int }
 
 // The wait is counted in halves of the clocks' unit. So the last moment at which the machines may
 // stay is at a `<=`, or is so near to a `<` that no test can tell it from any that's nearer.
@@ -146,7 +147,7 @@ pub spec fn Instant.lacks_timeout_after(self, model: Model, halves: Int) -> Bool
   }
 }
 
-pub proof fn shows_lack(now: Instant, model: Model, wait: Wait) {
+pub proof fn shows_lack(now: Instant, model: Model, wait: WaitLength) {
   require now.lacks_timeout_after(model, wait.halves)
   claim now.lacks_timeout(model)
 }

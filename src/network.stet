@@ -341,9 +341,9 @@ fn Network.add_move(
   if @goal is :soundness { outlook.endings.append(@late_arrivals(move, target)) }
   if @goal is :limit(:deadline(deadline)) {
     sent = @model.edge(move.actions[0]).sends
-    wait = deadlines.wait_after(deadline, situation, sent, target, edit budget)
-    target.is_waiting = wait is not :idle
-    if wait is :started { move.resets.push(@stopwatch()) }
+    effect = deadlines.wait_after(deadline, situation, sent, target, edit budget)
+    target.is_waiting = effect is not :idle
+    if effect is :started { move.resets.push(@stopwatch()) }
   }
 
   spec pushed = move

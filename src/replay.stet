@@ -212,7 +212,7 @@ fn Player.lacks_timeout_after(self, halves: i128) -> Bool {
     }
   }
 
-  proof meaning.shows_lack(@instant(), @model, meaning.Wait { halves })
+  proof meaning.shows_lack(@instant(), @model, meaning.WaitLength { halves })
   true
 }
 

@@ -37,32 +37,39 @@ pub spec fn is_exhausted(network: Network, places: [Place]) -> Bool {
 }
 
 // A point that the search has arrived at, in one of its places.
-spec data Spot { number: Int, point: Point }
+spec data Position { number: Int, point: Point }
 
-spec fn is_reached(network: Network, places: [Place], spot: Spot) -> Bool {
-  0 <= spot.number < places.size
-    and network.fits(spot.point)
-    and has_arrived(places, spot.number, spot.point)
-    and places[spot.number].situation.at(spot.point).may_stay(network.model)
+spec fn is_reached(network: Network, places: [Place], position: Position) -> Bool {
+  0 <= position.number < places.size
+    and network.fits(position.point)
+    and has_arrived(places, position.number, position.point)
+    and places[position.number].situation.at(position.point).may_stay(network.model)
 }
 
-// The steps end at the spot.
+// The steps end at the position.
 spec fn is_end_of(
   network: Network,
   places: [Place],
-  spot: Spot,
+  position: Position,
   scale: Int,
   steps: [Step],
 ) -> Bool {
   opaque
-  is_reached(network, places, spot)
-    and spot.point.scale == scale
-    and runs.reached(network.model, scale, steps) == places[spot.number].situation.at(spot.point)
-    and is_timed(network, places[spot.number].situation, network.timed(spot.point), scale, steps)
+  is_reached(network, places, position)
+    and position.point.scale == scale
+    and runs.reached(network.model, scale, steps)
+      == places[position.number].situation.at(position.point)
+    and tracks_waits(
+      network,
+      places[position.number].situation,
+      network.timed(position.point),
+      scale,
+      steps,
+    )
 }
 
 // A deadline is running just when a trigger is unanswered, and none has waited longer than `timed`.
-spec fn is_timed(
+spec fn tracks_waits(
   network: Network,
   situation: Situation,
   timed: Int,
@@ -74,60 +81,60 @@ spec fn is_timed(
   situation.is_waiting == not waits.is_empty() and every waited in waits { 0 <= waited <= timed }
 }
 
-spec fn delayed(spot: Spot, delay: Int) -> Spot {
-  now = spot.point.moments.first() else return spot
-  moments = spot.point.moments.with_item_at(0, now + delay)
-  Spot { number: spot.number, point: Point { moments, scale: spot.point.scale } }
+spec fn delayed(position: Position, delay: Int) -> Position {
+  now = position.point.moments.first() else return position
+  moments = position.point.moments.with_item_at(0, now + delay)
+  Position { number: position.number, point: Point { moments, scale: position.point.scale } }
 }
 
 proof fn has_start(network: Network, places: [Place], scale: Int) {
   require is_exhausted(network, places), scale > 0
-  claim any spot: Spot { is_end_of(network, places, spot, scale, []) }
+  claim any position: Position { is_end_of(network, places, position, scale, []) }
 
   point = Point { moments: range_list(0, network.width).map(_ => 0), scale }
   if network.goal is :limit(:deadline(deadline)) {
     deadlines.ignores_clocks(deadline, places[0].situation, point)
   }
 
-  prove is_end_of(network, places, Spot { number: 0, point }, scale, [])
+  prove is_end_of(network, places, Position { number: 0, point }, scale, [])
 }
 
-proof fn has_delay(network: Network, places: [Place], spot: Spot, delay: Int) {
-  require is_reached(network, places, spot), delay >= 0
+proof fn has_delay(network: Network, places: [Place], position: Position, delay: Int) {
+  require is_reached(network, places, position), delay >= 0
 
-  spec situation = places[spot.number].situation
-  spec next = delayed(spot, delay)
+  spec situation = places[position.number].situation
+  spec next = delayed(position, delay)
 
-  require runs.later(situation.at(spot.point), delay).may_stay(network.model)
+  require runs.later(situation.at(position.point), delay).may_stay(network.model)
 
-  claim situation.at(next.point) == runs.later(situation.at(spot.point), delay)
-  claim network.timed(next.point) == network.timed(spot.point) + delay
+  claim situation.at(next.point) == runs.later(situation.at(position.point), delay)
+  claim network.timed(next.point) == network.timed(position.point) + delay
   claim is_reached(network, places, next)
 }
 
-// A spot breaks no limit, and the search has followed each step from it.
-proof fn is_surveyed(network: Network, places: [Place], spot: Spot) {
-  require is_exhausted(network, places), is_reached(network, places, spot)
-  claim not network.is_breach(places[spot.number].situation, spot.point)
-  claim is_followed(places, spot.number, spot.point)
-  claim places[spot.number].zones.has(spot.point)
+// A position breaks no limit, and the search has followed each step from it.
+proof fn is_surveyed(network: Network, places: [Place], position: Position) {
+  require is_exhausted(network, places), is_reached(network, places, position)
+  claim not network.is_breach(places[position.number].situation, position.point)
+  claim is_followed(places, position.number, position.point)
+  claim places[position.number].zones.has(position.point)
 }
 
-proof fn has_step(network: Network, places: [Place], spot: Spot, actions: [Action]) {
-  require is_exhausted(network, places), is_reached(network, places, spot)
+proof fn has_step(network: Network, places: [Place], position: Position, actions: [Action]) {
+  require is_exhausted(network, places), is_reached(network, places, position)
 
-  spec situation = places[spot.number].situation
+  spec situation = places[position.number].situation
 
-  require situation.at(spot.point).can_take(network.model, actions)
+  require situation.at(position.point).can_take(network.model, actions)
 
-  claim if situation.at(spot.point).after(network.model, actions) is none {
+  claim if situation.at(position.point).after(network.model, actions) is none {
     network.goal is not :soundness
   } else {
-    any next: Spot {
+    any next: Position {
       is_reached(network, places, next)
         and network.leads_to(
           situation,
-          spot.point,
+          position.point,
           actions,
           places[next.number].situation,
           next.point,
@@ -135,24 +142,24 @@ proof fn has_step(network: Network, places: [Place], spot: Spot, actions: [Actio
     }
   }
 
-  is_surveyed(network, places, spot)
+  is_surveyed(network, places, position)
 
   // An outlook covers the lists of actions that code can hold, and a step is never longer.
   prove actions.size <= situation.states.size
-  survey = places[spot.number].survey else return
+  survey = places[position.number].survey else return
   prove every outlook: Outlook {
     if network.is_outlook(outlook, situation) {
-      network.covers(outlook, situation, spot.point, actions)
+      network.covers(outlook, situation, position.point, actions)
     }
   }
 
   prove every exit in survey.exits {
-    next = Spot { number: exit.target, point: spot.point.with_resets(exit.move.resets) }
-    if all_hold(exit.move.guard, spot.point)
+    next = Position { number: exit.target, point: position.point.with_resets(exit.move.resets) }
+    if all_hold(exit.move.guard, position.point)
         and exit.target < places.size
         and network.leads_to(
           situation,
-          spot.point,
+          position.point,
           actions,
           places[exit.target].situation,
           next.point,
@@ -181,32 +188,38 @@ proof fn keeps_time(
     and runs.later(before, last.delay) == situation.at(point)
   require runs.reached(network.model, point.scale, steps) == target.at(landing)
   require network.leads_to(situation, point, last.actions, target, landing)
-  require is_timed(network, situation, network.timed(point) - last.delay, point.scale, earlier)
+  require tracks_waits(network, situation, network.timed(point) - last.delay, point.scale, earlier)
 
-  claim is_timed(network, target, network.timed(landing), point.scale, steps)
+  claim tracks_waits(network, target, network.timed(landing), point.scale, steps)
 }
 
-proof fn has_one_more(network: Network, places: [Place], spot: Spot, scale: Int, steps: [Step]) {
+proof fn has_one_more(
+  network: Network,
+  places: [Place],
+  position: Position,
+  scale: Int,
+  steps: [Step],
+) {
   require is_exhausted(network, places), steps.size > 0
-  require is_end_of(network, places, spot, scale, steps[..steps.size - 1])
+  require is_end_of(network, places, position, scale, steps[..steps.size - 1])
   require runs.is_possible(network.model, scale, steps)
   claim if runs.reached(network.model, scale, steps) is none {
     network.goal is not :soundness
   } else {
-    any next: Spot { is_end_of(network, places, next, scale, steps) }
+    any next: Position { is_end_of(network, places, next, scale, steps) }
   }
 
   last = steps[steps.size - 1]
-  waited = delayed(spot, last.delay)
-  has_delay(network, places, spot, last.delay)
+  waited = delayed(position, last.delay)
+  has_delay(network, places, position, last.delay)
   if last.actions.is_empty() {
     prove is_end_of(network, places, waited, scale, steps)
   } else {
     has_step(network, places, waited, last.actions)
-    prove every next: Spot {
+    prove every next: Position {
       if is_reached(network, places, next)
           and network.leads_to(
-            places[spot.number].situation,
+            places[position.number].situation,
             waited.point,
             last.actions,
             places[next.number].situation,
@@ -217,7 +230,7 @@ proof fn has_one_more(network: Network, places: [Place], spot: Spot, scale: Int,
     } by {
       keeps_time(
         network,
-        places[spot.number].situation,
+        places[position.number].situation,
         waited.point,
         places[next.number].situation,
         next.point,
@@ -227,13 +240,14 @@ proof fn has_one_more(network: Network, places: [Place], spot: Spot, scale: Int,
   }
 }
 
-// By induction on its steps, a run that's possible ends at a spot, unless its last step is faulty.
+// By induction on its steps, a run that's possible ends at a position, unless its last step is
+// faulty.
 proof fn has_run(network: Network, places: [Place], scale: Int, steps: [Step]) {
   require is_exhausted(network, places), scale > 0, runs.is_possible(network.model, scale, steps)
   claim if runs.reached(network.model, scale, steps) is none {
     network.goal is not :soundness
   } else {
-    any spot: Spot { is_end_of(network, places, spot, scale, steps) }
+    any position: Position { is_end_of(network, places, position, scale, steps) }
   }
 
   decreases steps.size
@@ -243,16 +257,16 @@ proof fn has_run(network: Network, places: [Place], scale: Int, steps: [Step]) {
   } else {
     earlier = steps[..steps.size - 1]
     has_run(network, places, scale, earlier)
-    prove every spot: Spot {
-      if is_end_of(network, places, spot, scale, earlier) {
+    prove every position: Position {
+      if is_end_of(network, places, position, scale, earlier) {
         if runs.reached(network.model, scale, steps) is none {
           network.goal is not :soundness
         } else {
-          any next: Spot { is_end_of(network, places, next, scale, steps) }
+          any next: Position { is_end_of(network, places, next, scale, steps) }
         }
       }
     } by {
-      has_one_more(network, places, spot, scale, steps)
+      has_one_more(network, places, position, scale, steps)
     }
   }
 }
@@ -265,13 +279,13 @@ proof fn keeps_goal(network: Network, places: [Place]) {
     if run.scale > 0 and runs.is_possible(network.model, run.scale, run.steps) {
       has_run(network, places, run.scale, run.steps)
 
-      // The run ends at a spot that was surveyed, and a survey would have shown a breach.
-      prove every spot: Spot {
-        if is_end_of(network, places, spot, run.scale, run.steps) {
+      // The run ends at a position that was surveyed, and a survey would have shown a breach.
+      prove every position: Position {
+        if is_end_of(network, places, position, run.scale, run.steps) {
           not runs.breaks(network.model, network.goal, run)
         }
       } by {
-        is_surveyed(network, places, spot)
+        is_surveyed(network, places, position)
       }
     }
   }

@@ -5,7 +5,7 @@
 import ./bounds { at_most, below }
 import ./budget { Budget }
 import ./cases { Case, Situation, zone_clock }
-import ./meaning { Instant, Wait }
+import ./meaning { Instant, WaitLength }
 import ./model { Action, ClockTest }
 import ./network { Network }
 import ./runs

@@ -122,7 +122,7 @@ proof fn clears_place(network: Network, place: Place, timeouts: [Timeout]) {
 
   claim is_clear(network, place)
 
-  prove every point: Point, wait: Wait {
+  prove every point: Point, wait: WaitLength {
     if network.fits(point) and place.zones.has(point) {
       not place.situation.at(point).lacks_timeout_after(network.model, wait.halves)
     }
