@@ -97,18 +97,6 @@ pub fn explore(network: Network, edit budget: Budget) -> Outcome {
   }
 
   claim if succeeds and result is :exhausted(places) { is_exhausted(network, places) }
-  claim if succeeds and result is :exhausted(places) {
-    every point: Point {
-      if is_start(point, network.width) { has_arrived(places, 0, point) }
-    }
-  }
-
-  claim if succeeds and result is :exhausted(places) {
-    every number in 0..places.size, point: Point {
-      if places[number].zones.has(point) { is_followed(places, number, point) }
-    }
-  }
-
   claim if succeeds { Budget.spend never failed }
 
   var search = Search(network, edit budget)

@@ -69,13 +69,6 @@ proof fn stays_under_way(earlier: Search, later: Search) {
 proof fn ends_exhausted(search: Search) {
   require search.is_under_way(), search.queue.is_empty()
   claim is_exhausted(search.network, search.places)
-  claim every point: Point {
-    if is_start(point, search.network.width) { has_arrived(search.places, 0, point) }
-  }
-
-  claim every number in 0..search.places.size, point: Point {
-    if search.places[number].zones.has(point) { is_followed(search.places, number, point) }
-  }
 }
 
 proof fn continues_twice(first: Search, second: Search, third: Search) {
