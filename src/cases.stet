@@ -205,9 +205,7 @@ fn all_pairs(firsts: [Case], seconds: [Case], edit budget: Budget) -> List<Case>
   claim if succeeds and are_bare(firsts) and are_bare(seconds) { are_bare(result) }
 
   var found = List<Case>()
-  for i, first in firsts {
-    invariant adds_pairs(found, [], firsts[..i], seconds)
-
+  for first in firsts {
     spec earlier = found
     for j, second in seconds {
       invariant adds_pairs(found, earlier, [first], seconds[..j])
