@@ -1,22 +1,18 @@
 # ontime
 
-A model checker for the timing of a milking robot's controllers, or any other state machines with
-real-valued clocks. It explores zones of clock values, and either proves each limit for all
-possible delays, or prints steps and exact delays that break it.
+`ontime` checks the timing of a milking robot's controllers, or of any other state machines with
+clocks. You describe the machines in a text file, called a *model*, and state *limits*, such as how
+soon the vacuum must stop after the milk flow ends. The command either proves each limit for all
+possible delays, or prints a *trace* of the steps and exact delays that break it. It can cover every
+delay because it explores *zones*, which are whole ranges of clock values.
 
-    stet release -o out/ontime
-    out/ontime examples/robot.ontime
-    out/ontime examples/robot.ontime --limit vacuum_stops --budget 10000
-    out/ontime examples/robot.ontime --worst
+The core of the checker is itself proved correct, but some parts are only tested, such as reading a
+model and finding where time stops. [The last section](#whats-proved-and-what-isnt) says which.
 
-| Exit code | Meaning |
-|-|-|
-| 0 | The model is sound, and every limit that was checked is proved, and no worst time is undecided. |
-| 1 | A limit is broken, or the model has a fault. A trace is printed. |
-| 2 | The model or the command line was refused or couldn't be read, or the output couldn't be written. |
-| 3 | Nothing was found broken, but the budget ran out, so something is undecided. |
+## An example
 
-## A model
+This model is in examples/vacuum.ontime. When the flow ends, the vacuum controller filters the signal
+for 1s to 1.2s, and then takes less than 900ms to vent.
 
 ```
 signal flow_ends
@@ -44,7 +40,15 @@ limit not_early: never Meter.flowing and Vacuum.off
 limit stops: after flow_ends expect Vacuum.off within 2s
 ```
 
-For that model it prints:
+Build the command from the top of this repository, which takes a few minutes with its proofs and
+tests, and then check the model:
+
+```sh
+stet release -o out/ontime
+out/ontime examples/vacuum.ontime
+```
+
+It prints this, and exits with 1:
 
 ```
 the model is sound
@@ -60,6 +64,29 @@ BROKEN: stops
   Clocks: Meter.t = 182.002s, Vacuum.t = 0.899s
 ```
 
+The model itself has no fault, and no run breaks its first limit. The second is broken, because
+filtering and venting can take more than 2s between them. Each row of the trace gives a delay, the
+time since the start, and the step that's taken then.
+
+## Options and exit codes
+
+| Option | Meaning |
+|-|-|
+| `--limit NAME` | Only this limit is checked. The option can be repeated. |
+| `--budget N` | Each check may keep this many zones and moves. See [The budget](#the-budget). |
+| `--worst` | Each deadline is measured too. See [The worst response time](#the-worst-response-time). |
+
+| Exit code | Meaning |
+|-|-|
+| 0 | The model is sound, and every limit that was checked is proved, and no worst time is undecided. |
+| 1 | A limit is broken, or the model has a fault. A trace is printed. |
+| 2 | The model or the command line was refused or couldn't be read, or the output couldn't be written. |
+| 3 | Nothing was found broken, but the budget ran out, so something is undecided. |
+
+## Writing a model
+
+There's a larger model, of a whole stall, in examples/robot.ontime.
+
 - **Times** are in `us`, `ms`, `s`, `min` or `h`, in whole microseconds up to 1000h. Clocks start at
   zero, run together, and take every real value, including those between two microseconds.
 - **An edge** takes no time, and may have `when CONDITION`, `send` or `receive SIGNAL`, `reset t, u`
@@ -71,10 +98,10 @@ BROKEN: stops
 - **A condition** joins these with `not`, `and`, `or` and parentheses: a state (`Arm.parked`), a
   clock and a time (`t < 2s`, or `Arm.t < 2s` from outside the machine), or two sums (`cups + 1 > 3`).
   The comparisons are `<`, `<=`, `==`, `!=`, `>=` and `>`.
-- **A limit** is `never CONDITION`, or `after TRIGGER expect RESPONSE within TIME`. `within` allows a
-  response at exactly that time, and `before`, in its place, doesn't. A trigger or a response is a
-  signal, or a condition with no clocks. For any other rule, write a machine that listens to
-  signals and has a bad state, and say that it's `never` there.
+- **A limit** is `never CONDITION`, or the *deadline* `after TRIGGER expect RESPONSE within TIME`.
+  `within` allows a response at exactly that time, and `before`, in its place, doesn't. A trigger or a
+  response is a signal, or a condition with no clocks. For any other rule, write a machine that
+  listens to signals and has a bad state, and say that it's `never` there.
 
 ## Faults in a model
 
@@ -103,6 +130,7 @@ limit on memory or time. Using it all can take a few gigabytes, and about ten wi
 work grows steeply with the clocks that run independently: five free-running two-state machines take
 seconds, and six take minutes at least. A 20ms scan beside a pulsator and a one-minute timer takes a
 few seconds for each check, and a table of 24 guarded edges that's read on each scan about one.
+Four stalls like examples/robot.ontime in one file are undecided on the default budget.
 
 ## Repeated steps
 
@@ -117,12 +145,13 @@ folded into one row. It has that delay, the time of the last repeat, and the cou
 
 Steps are the same if the same machines take the same edges, receivers included. The receivers' rows
 are printed once, under the sender's. A change of delay ends a fold, so that every delay can still be
-read from the table. A cycle of several steps isn't folded.
+read from the table. A cycle of several steps isn't folded. So two scans with different periods make a
+trace long again: with a 20ms and a 50ms scan added, examples/robot.ontime prints over 13,000 lines.
 
 ## The worst response time
 
 `--worst` adds a line under each deadline's verdict, with the longest that any run waits for the
-response. The limit's own time doesn't cap it. For the model above, `stops` becomes:
+response. The limit's own time doesn't cap it. For examples/vacuum.ontime, `stops` becomes:
 
 ```
 BROKEN: stops
@@ -161,7 +190,7 @@ delays that may be any fractions. The proofs are only as right as those two file
 answers that the checker works out from a model. Reading the model and printing the answers are only
 tested, apart from when the words "proved" and "the model is sound" are used.
 
-**Proved:**
+**These rules are proved:**
 
 - If a limit is called proved, no run of the model breaks it. That covers `and`, `or` and `not`,
   strict and inclusive bounds, signals, resets, variables, and when a deadline starts and ends.
@@ -180,7 +209,8 @@ tested, apart from when the words "proved" and "the model is sound" are used.
 - Folding loses no step, adds none, and keeps their order and delays. Three or more repeats in a row
   with the same delay become one fold, and two don't.
 
-**Checked on every call,** by replaying a run on exact numbers. The command panics if a check fails.
+**These rules are checked on every call,** by replaying a run on exact numbers. The command panics if
+a check fails.
 
 - A counterexample can really happen, with every `when` and `while` met along the way. It ends by
   breaking the limit, or in a faulty step.
@@ -196,19 +226,21 @@ The replay is proved to confirm just these things, and never to refuse a run tha
 ends in a faulty step. Each call also checks that the model has the form that the proofs rely on, such
 as only upper bounds in a `while`.
 
-**Only tested:**
+**The rest is only tested:**
 
-- Finding where time stops. It's proved that this search is given all that the model can reach, and
-  that a model is called sound only if it finds nothing. If it missed a stop, a deadline could be
-  called proved just because time never gets that far.
-- Reading a model. Random models are written out as text, and have to read back unchanged. With
-  some `send`s left out, they have to be refused just when a signal that's waited for has none.
-- The printed text. That includes a trace's rows, times and counts, the figure and the `just under`
-  of a worst time, the time to spare, and the reason that's given for `UNDECIDED`.
-- That a check comes to a verdict, and doesn't panic or use up its budget for no reason. That
-  includes finding delays for every counterexample, and measuring a worst time.
-- That `over 1000h` is only said when some run waits that long.
-- The remark that a deadline never starts to run, and which machine or variable a fault is blamed on.
+- Finding where time stops is only tested. It's proved that this search is given all that the model
+  can reach, and that a model is called sound only if it finds nothing. If it missed a stop, a
+  deadline could be called proved just because time never gets that far.
+- Reading a model is tested on random models, which are written out as text, and have to read back
+  unchanged. With some `send`s left out, they have to be refused just when a signal that's waited for
+  has none.
+- The printed text is only tested. That includes a trace's rows, times and counts, the figure and the
+  `just under` of a worst time, the time to spare, and the reason that's given for `UNDECIDED`.
+- Only tests show that a check comes to a verdict, and doesn't panic or use up its budget for no
+  reason. That includes finding delays for every counterexample, and measuring a worst time.
+- Only tests show that `over 1000h` isn't said unless some run waits that long.
+- The remark that a deadline never starts to run is only tested, and so is which machine or variable
+  a fault is blamed on.
 
 Verdicts, missing timeouts and worst times on random models are compared with those of a separate,
 plain checker that uses no zones. Those models have up to three clocks, and up to three machines

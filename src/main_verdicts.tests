@@ -4,6 +4,9 @@ import ./main { gate, robot, run_on }
 
 with scenarios
 
+const readme: [u8] = embed "../README.md"
+const vacuum: [u8] = embed "../examples/vacuum.ontime"
+
 test "each limit is proved or given a trace" {
   stdout = """
     the model is sound
@@ -201,4 +204,10 @@ test "the sender's updates come first, and then the receivers' in the order of t
 
     """
   expect run_on(text) == CommandResult { exit_code: 1, stdout }
+}
+
+test "the example in README.md runs as it's shown" {
+  result = run_on(vacuum.utf8_lossy())
+  expect readme.contains("```\n{vacuum.utf8_lossy()}```")
+  expect readme.contains("```\n{result.stdout.trim_end()}\n```") and result.exit_code == 1
 }
