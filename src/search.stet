@@ -31,11 +31,12 @@ pub data Place {
 // Whether a finished search got here with a deadline running.
 pub fn Place.has_wait(self) -> Bool { @situation.is_waiting and @explored > 0 }
 
-// The moves out of a place that a search has explored.
-pub fn Place.exits(self) -> [Exit] {
-  survey = @survey else panic("a place is surveyed when it's first explored")
-  survey.exits
+fn Place.known_survey(self) -> read Survey {
+  @survey else panic("a place is surveyed when it's first explored")
 }
+
+// The moves out of a place that a search has explored.
+pub fn Place.exits(self) -> [Exit] { @known_survey().exits }
 
 pub fn Place.stage(self, take move: Move) -> Stage { Stage { stay: @stay, move } }
 
@@ -147,18 +148,20 @@ fn Search.follow(edit self, node: Node, edit budget: Budget) -> Move? {
   claim if succeeds and result is none { is_slot_followed(@places, node.place, node.slot) }
 
   zone = @places[node.place].zones.slots[node.slot] else return none
-  survey = @survey(node.place, edit budget)
-  if survey.endings.first_where(ending => zone.meets_all(ending.guard)) is some(ending) {
-    return ending
-  }
+  @survey(node.place, edit budget)
+  endings = @places[node.place].known_survey().endings
+  if endings.first_where(ending => zone.meets_all(ending.guard)) is some(ending) { return ending }
 
   // A step's cases may overlap, so that many in a row lead to the same zone.
   var latest: (Size, Zone)? = none
   spec surveyed = self
-  for at, exit in survey.exits {
+  spec exits = @places[node.place].exits()
+
+  // Arriving changes the places, so a loop over the exits themselves would have to copy them all.
+  for at in 0..@places[node.place].exits().size {
     invariant @continues(surveyed)
     invariant every k in 0..at, point: Point {
-      if zone.has(point) { is_taken(@places, survey.exits[k], point) }
+      if zone.has(point) { is_taken(@places, exits[k], point) }
     }
 
     invariant if latest is some((target, known)) {
@@ -167,6 +170,7 @@ fn Search.follow(edit self, node: Node, edit budget: Budget) -> Move? {
       }
     }
 
+    exit = @places[node.place].exits()[at]
     next = after_move(zone, exit.move) else continue
     if latest is some((target, known)) and target == exit.target and known == next { continue }
     latest = (exit.target, next)
@@ -197,12 +201,13 @@ fn Search.place_number(edit self, take situation: Situation) -> Size {
   @places.size - 1
 }
 
-fn Search.survey(edit self, place: Size, edit budget: Budget) -> Survey {
+// Gives the place its survey, unless it has one.
+fn Search.survey(edit self, place: Size, edit budget: Budget) {
   claim if succeeds {
-    @continues(old self) and place < @places.size and @places[place].survey == result
+    @continues(old self) and place < @places.size and @places[place].survey is not none
   }
 
-  if @places[place].survey is some(known) { return known }
+  if @places[place].survey is not none { return }
   outlook = @network.outlook(@places[place].situation, edit budget)
   var exits = List<Exit>()
   spec listed = outlook
@@ -222,7 +227,6 @@ fn Search.survey(edit self, place: Size, edit budget: Budget) -> Survey {
   survey = Survey { exits, endings: outlook.endings }
   prove records(@places, survey, listed)
   @places[place].survey = survey
-  survey
 }
 
 pub fn after_move(zone: Zone, move: Move) -> Zone? {
