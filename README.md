@@ -6,8 +6,9 @@ soon the vacuum must stop after the milk flow ends. The command either proves ea
 possible delays, or prints a *trace* of the steps and exact delays that break it. It can cover every
 delay because it explores *zones*, which are whole ranges of clock values.
 
-The core of the checker is itself proved correct, but some parts are only tested, such as reading a
-model and finding where time stops. [The last section](#whats-proved-and-what-isnt) says which.
+The checker's own code has a proof that no run breaks a limit that it calls proved, and it replays
+each trace before printing it. Other parts are only tested, such as reading a model and finding where
+time stops. [The last section](#whats-proved-and-what-isnt) has the whole list.
 
 ## An example
 
@@ -108,7 +109,7 @@ There's a larger model, of a whole stall, in examples/robot.ontime.
 The model itself is checked first, and is called *sound* if no run of it has any of these four faults.
 A fault would hide runs, so no limit is proved until the model is sound.
 
-- **A variable is out of its range** after a step.
+- **A variable leaves its range,** because a `set` gives it a value that's too high or too low.
 - **A machine arrives late,** in a state whose `while` is already false.
 - **Time stops,** because a machine has to leave a state and can't, or can only go in circles.
 - **A timeout is missing.** A `while` runs out, and no machine whose `while` runs out then has an edge
